@@ -1,0 +1,14 @@
+# Notes
+
+## Open questions
+- **May readings arrive out of order?** We refuse one that's older than the last reading. What last beat it may have been discarded by then, so it couldn't be told how long ago that was.
+- **What about a timestamp that's wrongly far in the future?** The package has no clock to check it against, so it's believed: everything before it expires, and correctly dated readings are refused from then on. Callers have to check timestamps that they don't trust.
+- **Does an extreme "expire" when it leaves the retention period, or the window that was asked about?** We take it to be the retention period, as in the spec's rule for discarding.
+
+## Rules that must always hold
+1. Within the retention period, a high or a low is the one that a scan of every reading would find, with its payload. A tie goes to the newest.
+2. An answer is marked incomplete exactly when the query reaches back past the retention period.
+3. A reading is kept until it expires or a later one equals or beats it, and no longer.
+4. An extreme expires when its answer said that it would.
+5. An arrival learns the time since the latest unexpired reading that beat it, or that there is none.
+6. A refused reading changes nothing.
