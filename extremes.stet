@@ -5,16 +5,43 @@ pub module
 import ./queue { Queue }
 import ./readings
 
+// Arithmetic on times stops at the end of their range.
+const earliest_moment = Moment.epoch() - Duration.from_seconds(Int.max_value())
+
+pub type Retention = Duration where it >= 0s
+
 // A value, with its time (`at`) and its payload.
 pub type Reading<Value, Payload = ()> = readings.Reading<Value, Payload>
 
 // Keeps just the readings that could still be a high or a low. Leave out Payload if there is none.
+//
+// It reads no clock. Its present is the latest time that `add` or `advance` has accepted.
 pub type Tracker<Value: Ordered + Copy + Owned, Payload: Copy + Owned = ()> {
+  pub readonly retention: Retention,
+  // The first moment of the retention period, which is `retention` before the present. Readings
+  // from before it have expired. In a new tracker, it's the earliest Moment that there is.
+  pub readonly horizon: Moment,
   // The time of the last reading that was accepted.
   pub readonly newest: Moment?,
   highs: Queue<Value, Payload>,
   lows: Queue<Value, Payload>,
 }
+
+// A reading that's the highest or the lowest since some time.
+pub data Extreme<Value, Payload = ()> {
+  at: Moment,
+  value: Value,
+  payload: Payload,
+  // The last moment at which it's still in the retention period.
+  expires_after: Moment,
+}
+
+// Either case holds none if it found no reading.
+pub type Answer<Value, Payload = ()> =
+  // What a scan of every reading since that time would find.
+  | complete(Extreme<Value, Payload>?)
+  // The query reached back past the retention period, and this only covers that period.
+  | incomplete(Extreme<Value, Payload>?)
 
 // Why a reading wasn't added.
 pub type Refusal =
@@ -22,18 +49,27 @@ pub type Refusal =
   | not_comparable
   // It's older than the newest reading, which may have discarded the last one that beat it.
   | out_of_order
+  // It's from before the retention period, so no query could return it.
+  | expired
 
 Refusal is Shown {
   fn text(self) -> LogLine {
     match self {
       :not_comparable => "the reading's value can't be compared with others"
       :out_of_order => "the reading is older than the one before it"
+      :expired => "the reading is older than the retention period"
     }
   }
 }
 
-pub fn Tracker.new() -> Tracker<Value, Payload> {
-  Tracker { newest: none, highs: Queue.new(:high), lows: Queue.new(:low) }
+pub fn Tracker.new(retention: Retention) -> Tracker<Value, Payload> {
+  Tracker {
+    retention,
+    horizon: earliest_moment,
+    newest: none,
+    highs: Queue.new(:high),
+    lows: Queue.new(:low),
+  }
 }
 
 // Adds a reading, in amortized constant time. Readings may share a time, and then the one that's
@@ -42,6 +78,7 @@ pub fn Tracker.add(edit self, at: Moment, take value: Value, take payload: Paylo
   if @refusal(at, value) is some(reason) { fail reason }
 
   reading = Reading { at, value, payload }
+  @advance(at)
   @newest = at
   @highs.push(reading)
   @lows.push(reading)
@@ -50,15 +87,34 @@ pub fn Tracker.add(edit self, at: Moment, take value: Value, take payload: Paylo
 fn Tracker.refusal(self, at: Moment, value: Value) -> Refusal? {
   if value != value { return :not_comparable }
   if @newest is some(newest) and at < newest { return :out_of_order }
+  if at < @horizon { return :expired }
   none
 }
 
-// The highest reading at or after `since`, found in logarithmic time. A tie goes to the newest.
-pub fn Tracker.high_since(self, since: Moment) -> Reading<Value, Payload>? {
-  @highs.extreme_since(since)
+// Lets time pass with no reading, and discards what has expired by `now`. A time before the present
+// changes nothing. Readings from before `now` can still be added, since a feed may lag the clock.
+pub fn Tracker.advance(edit self, now: Moment) {
+  @horizon = max(@horizon, now - @retention)
+  @highs.discard_before(@horizon)
+  @lows.discard_before(@horizon)
 }
 
+// The highest reading at or after `since`, found in logarithmic time. A tie goes to the newest.
+pub fn Tracker.high_since(self, since: Moment) -> Answer<Value, Payload> { @answer(@highs, since) }
+
 // The lowest reading at or after `since`, found in logarithmic time. A tie goes to the newest.
-pub fn Tracker.low_since(self, since: Moment) -> Reading<Value, Payload>? {
-  @lows.extreme_since(since)
+pub fn Tracker.low_since(self, since: Moment) -> Answer<Value, Payload> { @answer(@lows, since) }
+
+fn Tracker.answer(self, side: Queue<Value, Payload>, since: Moment) -> Answer<Value, Payload> {
+  extreme = side.extreme_since(since).map(reading => Extreme {
+    at: reading.at,
+    value: reading.value,
+    payload: reading.payload,
+    expires_after: reading.at + @retention,
+  })
+
+  if since < @horizon { :incomplete(extreme) } else { :complete(extreme) }
 }
+
+// How many entries the two queues hold together. Only the newest reading is in both.
+pub fn Tracker.entry_count(self) -> Int { @highs.readings.size + @lows.readings.size }

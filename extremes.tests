@@ -1,8 +1,14 @@
 fn second(n: Int) -> Moment { Moment.from_seconds(n) }
 
+// The extreme in an answer that has to be complete.
+fn Answer.found<Value: Copy, Payload: Copy>(self) -> Extreme<Value, Payload>? {
+  :complete(extreme) = self else panic("the answer is incomplete")
+  extreme
+}
+
 // Ten seconds apart, from 100 to 140.
 fn five_readings() -> Tracker<Int, Text> {
-  var tracker = Tracker<Int, Text>.new()
+  var tracker = Tracker<Int, Text>.new(60s)
   for i, (value, name) in [(9, "a"), (1, "b"), (7, "c"), (3, "d"), (5, "e")] {
     tracker.add(second(100 + 10 * i), value, name)
   }
@@ -13,61 +19,122 @@ fn five_readings() -> Tracker<Int, Text> {
 test "one tracker answers for every window" {
   tracker = five_readings()
   for (since, high, low) in [(100, "a", "b"), (101, "c", "b"), (120, "c", "d"), (140, "e", "e")] {
-    expect tracker.high_since(second(since))?.payload == high
-    expect tracker.low_since(second(since))?.payload == low
+    expect tracker.high_since(second(since)).found()?.payload == high
+    expect tracker.low_since(second(since)).found()?.payload == low
   }
 }
 
 test "a window with no readings has no extreme" {
-  expect five_readings().high_since(second(141)) is none
-  expect Tracker<Int>.new().low_since(second(0)) is none
+  expect five_readings().high_since(second(141)) is :complete(none)
+  expect Tracker<Int>.new(60s).low_since(second(0)) is :complete(none)
 }
 
 test "a tie goes to the reading that was added last, even at the same time" {
-  var tracker = Tracker<Int, Text>.new()
+  var tracker = Tracker<Int, Text>.new(60s)
   tracker.add(second(1), 5, "older")
   tracker.add(second(each(1, 2)), 5, "newer")
-  expect tracker.high_since(second(0))?.payload == "newer"
-  expect tracker.low_since(second(0))?.payload == "newer"
+  expect tracker.high_since(second(0)).found()?.payload == "newer"
+  expect tracker.low_since(second(0)).found()?.payload == "newer"
 }
 
 test "a reading that's out of order is refused, and changes nothing" {
   var tracker = five_readings()
   expect tracker.add(second(140) - 1us, 99, "late") fails :out_of_order
-  expect tracker.high_since(second(100))?.payload == "a"
+  expect tracker.high_since(second(100)).found()?.payload == "a"
   expect tracker.newest == second(140)
 }
 
 test "a NaN is refused, but an infinity isn't" {
-  var tracker = Tracker<F64>.new()
+  var tracker = Tracker<F64>.new(60s)
   tracker.add(second(1), F64.infinity(), ())
   expect tracker.add(second(999), 0.0 / 0.0, ()) fails :not_comparable
   tracker.add(second(2), -F64.infinity(), ())
-  expect tracker.high_since(second(0))?.value == F64.infinity()
-  expect tracker.low_since(second(0))?.value == -F64.infinity()
+  expect tracker.high_since(second(0)).found()?.value == F64.infinity()
+  expect tracker.low_since(second(0)).found()?.value == -F64.infinity()
 }
 
 test "a NaN inside a value is refused too" {
-  var tracker = Tracker<(Int, F64)>.new()
+  var tracker = Tracker<(Int, F64)>.new(60s)
   expect tracker.add(second(1), (1, 0.0 / 0.0), ()) fails :not_comparable
 }
 
 test "the two zeros of a float tie" {
-  var tracker = Tracker<F64, Text>.new()
+  var tracker = Tracker<F64, Text>.new(60s)
   tracker.add(second(1), 0.0, "older")
   tracker.add(second(2), -0.0, "newer")
-  expect tracker.high_since(second(0))?.payload == "newer"
+  expect tracker.high_since(second(0)).found()?.payload == "newer"
 }
 
 data Version { major: Int, name: Text }
 Version is Ordered
 
 test "a value can be an ordered record" {
-  var tracker = Tracker<Version>.new()
+  var tracker = Tracker<Version>.new(60s)
   for (major, name) in [(2, "ash"), (10, "birch"), (10, "alder")] {
     tracker.add(second(1), Version { major, name }, ())
   }
 
-  expect tracker.high_since(second(0))?.value == Version { major: 10, name: "birch" }
-  expect tracker.low_since(second(0))?.value == Version { major: 2, name: "ash" }
+  expect tracker.high_since(second(0)).found()?.value == Version { major: 10, name: "birch" }
+  expect tracker.low_since(second(0)).found()?.value == Version { major: 2, name: "ash" }
+}
+
+test "an extreme lasts until the moment that it said, and no longer" {
+  var tracker = five_readings()
+  peak = Extreme<Int, Text> { at: second(100), value: 9, payload: "a", expires_after: second(160) }
+  expect tracker.high_since(second(100)) == :complete(peak)
+
+  tracker.advance(peak.expires_after)
+  expect tracker.high_since(tracker.horizon) == :complete(peak)
+
+  tracker.advance(peak.expires_after + 1us)
+  expect tracker.high_since(tracker.horizon).found()?.payload == "c"
+}
+
+test "a query that reaches past the retention period is incomplete" {
+  var tracker = five_readings()
+  tracker.add(second(175), 4, "f")
+  expect tracker.low_since(second(115)).found()?.payload == "d"
+  expect tracker.low_since(second(115) - 1us) is :incomplete(some(low)) and low.payload == "d"
+}
+
+test "a quiet spell empties the tracker, and turning the clock back doesn't hide that" {
+  var tracker = five_readings()
+  tracker.advance(second(201))
+  expect tracker.entry_count() == 0
+
+  tracker.advance(second(140))
+  expect tracker.high_since(second(140)) is :incomplete(none)
+  expect tracker.high_since(second(141)) is :complete(none)
+}
+
+test "a feed may lag the clock by as much as the retention period" {
+  var tracker = five_readings()
+  tracker.advance(second(300))
+  expect tracker.add(second(240) - 1us, 2, "too old") fails :expired
+  tracker.add(second(240), 2, "just in time")
+  expect tracker.high_since(second(240)).found()?.payload == "just in time"
+  expect tracker.horizon == second(240)
+}
+
+test "a retention of zero keeps only the present moment" {
+  var tracker = Tracker<Int>.new(0s)
+  for (at, value) in [(1, 9), (2, 5), (2, 3)] { tracker.add(second(at), value, ()) }
+  expect tracker.high_since(second(2)).found()?.value == 5
+  expect tracker.high_since(second(1)) is :incomplete(some(high)) and high.value == 5
+}
+
+test "the longest retention keeps a reading from the first Moment to the last" {
+  longest = Duration.from_seconds(Int.max_value())
+  last_moment = Moment.epoch() + longest
+  var tracker = Tracker<Int>.new(longest)
+  tracker.add(earliest_moment, Int.max_value(), ())
+  tracker.add(last_moment, Int.min_value(), ())
+  high = try tracker.high_since(earliest_moment).found()
+  expect high.at == earliest_moment and high.expires_after == last_moment
+}
+
+test "a long steady fall keeps one retention period of readings" {
+  var tracker = Tracker<Int>.new(60s)
+  for n in 0..10_000 { tracker.add(second(n), -n, ()) }
+  expect tracker.entry_count() == 61 + 1
 }

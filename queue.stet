@@ -21,6 +21,10 @@ pub fn Queue.push(edit self, take reading: Reading<Value, Payload>) {
   @readings.push_back(reading)
 }
 
-pub fn Queue.extreme_since(self, since: Moment) -> Reading<Value, Payload>? {
+pub fn Queue.discard_before(edit self, horizon: Moment) {
+  while @readings.first() is some(first) and first.at < horizon { @readings.pop_front() }
+}
+
+pub fn Queue.extreme_since(self, since: Moment) -> read Reading<Value, Payload>? {
   @readings.get(@readings.size.partition_point(i => @readings[i].at < since))
 }
