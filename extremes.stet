@@ -43,6 +43,10 @@ pub type Answer<Value, Payload = ()> =
   // The query reached back past the retention period, and this only covers that period.
   | incomplete(Extreme<Value, Payload>?)
 
+// How long it had been since anything beat a new reading. An equal value doesn't beat it. A field
+// is none if nothing in the retention period did, so the reading is that period's high or low.
+pub data Arrival { since_higher: Duration?, since_lower: Duration? }
+
 // Why a reading wasn't added.
 pub type Refusal =
   // The value is or holds a NaN. No reading beats it, so it would discard every real extreme.
@@ -74,14 +78,18 @@ pub fn Tracker.new(retention: Retention) -> Tracker<Value, Payload> {
 
 // Adds a reading, in amortized constant time. Readings may share a time, and then the one that's
 // added last is the newest.
-pub fn Tracker.add(edit self, at: Moment, take value: Value, take payload: Payload) fails Refusal {
+pub fn Tracker.add(
+  edit self,
+  at: Moment,
+  take value: Value,
+  take payload: Payload,
+) -> ignorable Arrival fails Refusal {
   if @refusal(at, value) is some(reason) { fail reason }
 
   reading = Reading { at, value, payload }
   @advance(at)
   @newest = at
-  @highs.push(reading)
-  @lows.push(reading)
+  Arrival { since_higher: @highs.push(reading), since_lower: @lows.push(reading) }
 }
 
 fn Tracker.refusal(self, at: Moment, value: Value) -> Refusal? {

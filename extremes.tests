@@ -138,3 +138,20 @@ test "a long steady fall keeps one retention period of readings" {
   for n in 0..10_000 { tracker.add(second(n), -n, ()) }
   expect tracker.entry_count() == 61 + 1
 }
+
+test "an arrival learns how long ago it was last beaten, and a tie doesn't count" {
+  var tracker = five_readings()
+  expect tracker.add(second(145), 5, "f") == Arrival { since_higher: 25s, since_lower: 15s }
+  expect tracker.add(second(150), 9, "g") == Arrival { since_higher: none, since_lower: 5s }
+}
+
+test "nothing has beaten the first arrival" {
+  var tracker = Tracker<Int>.new(60s)
+  expect tracker.add(second(1), 5, ()) == Arrival { since_higher: none, since_lower: none }
+}
+
+test "an arrival isn't beaten by a reading that has expired" {
+  var tracker = five_readings()
+  expect tracker.add(second(160), 8, "f").since_higher == 60s
+  expect tracker.add(second(160) + 1us, 8, "g").since_higher is none
+}

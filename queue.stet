@@ -12,13 +12,16 @@ pub type Queue<Value: Ordered + Copy + Owned, Payload: Copy + Owned> {
 
 pub fn Queue.new(side: Side) -> Queue<Value, Payload> { Queue { side, readings: Deque() } }
 
-// Adds the newest reading, and discards those that it equals or beats.
-pub fn Queue.push(edit self, take reading: Reading<Value, Payload>) {
+// Adds the newest reading, and discards those that it equals or beats. Returns the time since
+// the latest one that beats it.
+pub fn Queue.push(edit self, take reading: Reading<Value, Payload>) -> Duration? {
   while @readings.last() is some(last) and not @side.beats(last.value, reading.value) {
     @readings.pop_back()
   }
 
+  since_beaten = @readings.last().map(last => reading.at - last.at)
   @readings.push_back(reading)
+  since_beaten
 }
 
 pub fn Queue.discard_before(edit self, horizon: Moment) {

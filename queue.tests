@@ -2,7 +2,7 @@
 fn queue_of(side: Side, values: [Int]) -> Queue<Int, ()> {
   var queue = Queue<Int, ()>.new(side)
   for second, value in values {
-    queue.push(Reading { at: Moment.from_seconds(second), value, payload: () })
+    _ = queue.push(Reading { at: Moment.from_seconds(second), value, payload: () })
   }
 
   queue
