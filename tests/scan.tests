@@ -1,0 +1,123 @@
+// Compares a Tracker with a model that keeps every reading and scans them. The model is written
+// from the spec, and calls nothing of the package's. Its times are Ints that count microseconds.
+
+import extremes { Answer, Arrival, Extreme, Refusal, Tracker }
+import random
+
+data Row { at: Int, value: Int }
+type Model { retention: Int, now: Int = 0, rows: List<Row> = [] }
+
+// Multiplying by one of these makes the more extreme value the greater one.
+const high = 1
+const low = -1
+
+fn moment(micros: Int) -> Moment { Moment.epoch() + micros * 1us }
+
+fn Model.has_expired(self, at: Int) -> Bool { @now - at > @retention }
+
+fn Model.refusal(self, at: Int) -> Refusal? {
+  if @rows.any(row => row.at > at) { return :out_of_order }
+  if @has_expired(at) { :expired } else { none }
+}
+
+// A reading's payload is its position among the rows.
+fn Model.scan(self, sign: Int, since: Int) -> Answer<Int, Int> {
+  var best: Extreme<Int, Int>? = none
+  for position, row in @rows {
+    if row.at < since or @has_expired(row.at) { continue }
+    if best is some(extreme) and sign * extreme.value > sign * row.value { continue }
+    expires_after = moment(row.at + @retention)
+    best = Extreme { at: moment(row.at), value: row.value, payload: position, expires_after }
+  }
+
+  if @has_expired(since) { :incomplete(best) } else { :complete(best) }
+}
+
+fn Model.since_beaten(self, sign: Int, arrival: Row) -> Duration? {
+  winner = try @rows.last_where(row => sign * row.value > sign * arrival.value)
+  if @has_expired(winner.at) { none } else { (arrival.at - winner.at) * 1us }
+}
+
+// How many readings could still be an extreme.
+fn Model.contender_count(self, sign: Int) -> Int {
+  var count = 0
+  for position, row in @rows {
+    if @has_expired(row.at) { continue }
+    if @rows[position + 1..].all(later => sign * later.value < sign * row.value) { count += 1 }
+  }
+
+  count
+}
+
+type Pair { tracker: Tracker<Int, Int>, model: Model }
+
+fn Pair.new(retention: Int) -> Pair {
+  var tracker = Tracker<Int, Int>.new(retention * 1us)
+  tracker.advance(moment(0))
+  Pair { tracker, model: Model { retention } }
+}
+
+fn Pair.add(edit self, row: Row) {
+  payload = @model.rows.size
+  if @model.refusal(row.at) is some(reason) {
+    _ = @tracker.add(moment(row.at), row.value, payload) catch refusal {
+      expect refusal == reason
+      return
+    }
+
+    panic("the reading should have been refused")
+  }
+
+  @model.now = max(@model.now, row.at)
+  expect @tracker.add(moment(row.at), row.value, payload) == Arrival {
+    since_higher: @model.since_beaten(high, row),
+    since_lower: @model.since_beaten(low, row),
+  }
+
+  @model.rows.push(row)
+}
+
+fn Pair.advance(edit self, now: Int) {
+  @tracker.advance(moment(now))
+  @model.now = max(@model.now, now)
+}
+
+// Asks about every time from just before the retention period to just after the present.
+fn Pair.expect_agreement(self) {
+  for since in @model.now - @model.retention - 2..=@model.now + 1 {
+    expect @tracker.high_since(moment(since)) == @model.scan(high, since)
+    expect @tracker.low_since(moment(since)) == @model.scan(low, since)
+  }
+
+  expect @tracker.entry_count() == @model.contender_count(high) + @model.contender_count(low)
+}
+
+// The ranges are small so that ties, shared times and exact expiries are common. An Offset is from
+// the present.
+type Offset = Int where -3 <= it <= 5
+type Level = Int where 0 <= it <= 5
+type ShortRetention = Int where 0 <= it <= 20
+type Step = add(Offset, Level) | advance(Offset)
+
+test "a tracker agrees with a scan after every step" (retention: ShortRetention, steps: [Step]) {
+  var pair = Pair.new(retention)
+  for step in steps {
+    match step {
+      :add(offset, value) => pair.add(Row { at: pair.model.now + offset, value })
+      :advance(offset) => pair.advance(pair.model.now + offset)
+    }
+
+    pair.expect_agreement()
+  }
+}
+
+// Generated runs are short. These make the queues grow long and wrap around.
+test "a tracker agrees with a scan over a long walk that falls, wanders or rises" {
+  drift = each(-3, 0, 3)
+  var pair = Pair.new(200), rng = random.new(7), value = 0
+  for count in 1..=1500 {
+    value += drift + rng.below(11) - 5
+    pair.add(Row { at: pair.model.now + rng.below(3), value })
+    if count % 100 == 0 { pair.expect_agreement() }
+  }
+}
