@@ -26,6 +26,9 @@ pub type Tracker<Value: Ordered + Copy + Owned, Payload: Copy + Owned = ()> {
   highs: Queue<Value, Payload>,
   lows: Queue<Value, Payload>,
 }
+  claim @highs.side == :high and @lows.side == :low
+  claim every kept in @highs.readings.items() { @newest is some(newest) and kept.at <= newest }
+  claim every kept in @lows.readings.items() { @newest is some(newest) and kept.at <= newest }
 
 // A reading that's the highest or the lowest since some time.
 pub data Extreme<Value, Payload = ()> {

@@ -4,30 +4,67 @@
 // that time on.
 
 import ./readings { Reading, Side }
+import ./rules { is_valid_feed, outranks, those_outranking, those_since }
 
 pub type Queue<Value: Ordered + Copy + Owned, Payload: Copy + Owned> {
   pub readonly side: Side,
   pub readonly readings: Deque<Reading<Value, Payload>>,
 }
+  claim is_valid_feed(@readings.items())
+  claim every later in 0..@readings.size {
+    every earlier in 0..later {
+      outranks(@side, @readings.items()[earlier].value, @readings.items()[later].value)
+    }
+  }
 
 pub fn Queue.new(side: Side) -> Queue<Value, Payload> { Queue { side, readings: Deque() } }
 
 // Adds the newest reading, and discards those that it equals or beats. Returns the time since
 // the latest one that beats it.
 pub fn Queue.push(edit self, take reading: Reading<Value, Payload>) -> Duration? {
+  spec before = old @readings.items()
+  spec survivors = those_outranking(old @side, before, (old reading).value)
+
+  proved require reading.value == reading.value
+  proved require every kept in @readings.items() { kept.at <= reading.at }
+  claim identical(@readings.items(), survivors + [old reading])
+  claim result == survivors.last().map(last => (old reading).at - last.at)
+
   while @readings.last() is some(last) and not @side.beats(last.value, reading.value) {
+    invariant @readings.size <= before.size
+      and identical(@readings.items(), before[..@readings.size])
+    invariant every i in @readings.size..before.size {
+      not outranks(@side, before[i].value, reading.value)
+    }
+
+    decreases @readings.size
+
     @readings.pop_back()
   }
 
+  prove identical(@readings.items(), survivors)
   since_beaten = @readings.last().map(last => reading.at - last.at)
   @readings.push_back(reading)
   since_beaten
 }
 
 pub fn Queue.discard_before(edit self, horizon: Moment) {
-  while @readings.first() is some(first) and first.at < horizon { @readings.pop_front() }
+  spec before = old @readings.items()
+
+  claim identical(@readings.items(), those_since(before, horizon))
+
+  while @readings.first() is some(first) and first.at < horizon {
+    invariant @readings.size <= before.size
+      and identical(@readings.items(), before[before.size - @readings.size..])
+    invariant every i in 0..before.size - @readings.size { before[i].at < horizon }
+    decreases @readings.size
+
+    @readings.pop_front()
+  }
 }
 
 pub fn Queue.extreme_since(self, since: Moment) -> read Reading<Value, Payload>? {
+  claim identical(result, those_since(@readings.items(), since).first())
+
   @readings.get(@readings.size.partition_point(i => @readings[i].at < since))
 }
