@@ -2,8 +2,10 @@
 
 pub module
 
+import ./lemmas
 import ./queue { Queue }
 import ./readings
+import ./rules { contenders, is_valid_feed }
 
 // Arithmetic on times stops at the end of their range.
 const earliest_moment = Moment.epoch() - Duration.from_seconds(Int.max_value())
@@ -25,7 +27,13 @@ pub type Tracker<Value: Ordered + Copy + Owned, Payload: Copy + Owned = ()> {
   pub readonly newest: Moment?,
   highs: Queue<Value, Payload>,
   lows: Queue<Value, Payload>,
+  // Every reading that was ever accepted. Only the proofs have this.
+  feed: ProofOnly<List<Reading<Value, Payload>>> = proof_only([]),
 }
+  // A reading is kept until it expires or a later one equals or beats it, and no longer.
+  claim identical(@highs.readings.items(), contenders(:high, @feed, @horizon))
+  claim identical(@lows.readings.items(), contenders(:low, @feed, @horizon))
+  claim is_valid_feed(@feed) and @newest == @feed.last()?.at
   claim @highs.side == :high and @lows.side == :low
   claim every kept in @highs.readings.items() { @newest is some(newest) and kept.at <= newest }
   claim every kept in @lows.readings.items() { @newest is some(newest) and kept.at <= newest }
@@ -70,6 +78,9 @@ Refusal is Shown {
 }
 
 pub fn Tracker.new(retention: Retention) -> Tracker<Value, Payload> {
+  claim result.feed.is_empty() and result.retention == retention
+  claim every moment: Moment { result.horizon <= moment }
+
   Tracker {
     retention,
     horizon: earliest_moment,
@@ -87,10 +98,23 @@ pub fn Tracker.add(
   take value: Value,
   take payload: Payload,
 ) -> ignorable Arrival fails Refusal {
+  claim fails
+    == (old value != old value or at < old @horizon or any earlier in old @feed { at < earlier.at })
+  claim if fails { identical(self, old self) }
+  claim if succeeds {
+    identical(@feed, old @feed + [Reading { at, value: old value, payload: old payload }])
+  }
+
+  claim if succeeds { @horizon == max(old @horizon, at - @retention) }
+  claim @retention == old @retention
+
   if @refusal(at, value) is some(reason) { fail reason }
 
   reading = Reading { at, value, payload }
   @advance(at)
+  proof lemmas.contenders_after_arrival(:high, @feed, @horizon, reading)
+  proof lemmas.contenders_after_arrival(:low, @feed, @horizon, reading)
+  @feed = proof_only(@feed + [reading])
   @newest = at
   Arrival { since_higher: @highs.push(reading), since_lower: @lows.push(reading) }
 }
@@ -105,7 +129,13 @@ fn Tracker.refusal(self, at: Moment, value: Value) -> Refusal? {
 // Lets time pass with no reading, and discards what has expired by `now`. A time before the present
 // changes nothing. Readings from before `now` can still be added, since a feed may lag the clock.
 pub fn Tracker.advance(edit self, now: Moment) {
-  @horizon = max(@horizon, now - @retention)
+  claim @horizon == max(old @horizon, now - @retention)
+  claim identical(@feed, old @feed) and @retention == old @retention
+
+  horizon = max(@horizon, now - @retention)
+  proof lemmas.contenders_since(:high, @feed, @horizon, horizon)
+  proof lemmas.contenders_since(:low, @feed, @horizon, horizon)
+  @horizon = horizon
   @highs.discard_before(@horizon)
   @lows.discard_before(@horizon)
 }

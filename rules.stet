@@ -27,3 +27,16 @@ pub spec fn those_outranking<Value: Ordered + Copy, Payload: Copy>(
 ) -> [Reading<Value, Payload>] {
   feed.filter(reading => outranks(side, reading.value, value))
 }
+
+// The readings that could still be an extreme: they haven't expired, and no later one equals or
+// beats them.
+pub spec fn contenders<Value: Ordered + Copy, Payload: Copy>(
+  side: Side,
+  feed: [Reading<Value, Payload>],
+  horizon: Moment,
+) -> [Reading<Value, Payload>] {
+  first = feed.first() else return []
+  rest = contenders(side, feed[1..], horizon)
+  is_unmatched = every later in feed[1..] { outranks(side, first.value, later.value) }
+  if first.at >= horizon and is_unmatched { [first] + rest } else { rest }
+}
