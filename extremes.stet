@@ -4,8 +4,8 @@ pub module
 
 import ./lemmas
 import ./queue { Queue }
-import ./readings
-import ./rules { contenders, is_valid_feed }
+import ./readings { Side }
+import ./rules { contenders, is_valid_feed, scan }
 
 // Arithmetic on times stops at the end of their range.
 const earliest_moment = Moment.epoch() - Duration.from_seconds(Int.max_value())
@@ -141,13 +141,46 @@ pub fn Tracker.advance(edit self, now: Moment) {
 }
 
 // The highest reading at or after `since`, found in logarithmic time. A tie goes to the newest.
-pub fn Tracker.high_since(self, since: Moment) -> Answer<Value, Payload> { @answer(@highs, since) }
+pub fn Tracker.high_since(self, since: Moment) -> Answer<Value, Payload> {
+  claim @matches_scan(result, :high, since)
+
+  // A complete answer never hides a peak.
+  claim if result is :complete(found) {
+    every reading in @feed {
+      if reading.at >= since { found is some(high) and reading.value <= high.value }
+    }
+  }
+
+  proof lemmas.scan_misses_nothing(:high, @feed, since)
+  @answer(:high, since)
+}
 
 // The lowest reading at or after `since`, found in logarithmic time. A tie goes to the newest.
-pub fn Tracker.low_since(self, since: Moment) -> Answer<Value, Payload> { @answer(@lows, since) }
+pub fn Tracker.low_since(self, since: Moment) -> Answer<Value, Payload> {
+  claim @matches_scan(result, :low, since)
 
-fn Tracker.answer(self, side: Queue<Value, Payload>, since: Moment) -> Answer<Value, Payload> {
-  extreme = side.extreme_since(since).map(reading => Extreme {
+  // A complete answer never hides a dip.
+  claim if result is :complete(found) {
+    every reading in @feed {
+      if reading.at >= since { found is some(low) and reading.value >= low.value }
+    }
+  }
+
+  proof lemmas.scan_misses_nothing(:low, @feed, since)
+  @answer(:low, since)
+}
+
+fn Tracker.answer(self, side: Side, since: Moment) -> Answer<Value, Payload> {
+  claim @matches_scan(result, side, since)
+
+  proof lemmas.contenders_since(side, @feed, @horizon, since)
+  proof lemmas.first_contender_is_extreme(side, @feed, max(@horizon, since))
+  found = match side {
+    :high => @highs.extreme_since(since)
+    :low => @lows.extreme_since(since)
+  }
+
+  extreme = found.map(reading => Extreme {
     at: reading.at,
     value: reading.value,
     payload: reading.payload,
@@ -159,3 +192,24 @@ fn Tracker.answer(self, side: Queue<Value, Payload>, since: Moment) -> Answer<Va
 
 // How many entries the two queues hold together. Only the newest reading is in both.
 pub fn Tracker.entry_count(self) -> Int { @highs.readings.size + @lows.readings.size }
+
+// The answer is what a scan of the unexpired readings finds, and is incomplete exactly when the
+// query reaches further back.
+spec fn Tracker.matches_scan(
+  self,
+  answer: Answer<Value, Payload>,
+  side: Side,
+  since: Moment,
+) -> Bool {
+  expected = scan(side, @feed, max(since, @horizon)).map(reading => Extreme {
+    at: reading.at,
+    value: reading.value,
+    payload: reading.payload,
+    expires_after: reading.at + @retention,
+  })
+
+  match answer {
+    :complete(found) => since >= @horizon and identical(found, expected)
+    :incomplete(found) => since < @horizon and identical(found, expected)
+  }
+}

@@ -1,7 +1,7 @@
 // How a feed's contenders change as it goes on, and why they can answer for all of it.
 
 import ./readings { Reading, Side }
-import ./rules { contenders, is_valid_feed, outranks, those_outranking, those_since }
+import ./rules { contenders, is_valid_feed, outranks, scan, those_outranking, those_since }
 
 pub proof fn contenders_after_arrival<Value: Ordered + Copy, Payload: Copy>(
   side: Side,
@@ -33,4 +33,37 @@ pub proof fn contenders_since<Value: Ordered + Copy, Payload: Copy>(
   )
 
   if feed.size > 0 { contenders_since(side, feed[1..], horizon, since) }
+}
+
+pub proof fn scan_misses_nothing<Value: Ordered + Copy, Payload: Copy>(
+  side: Side,
+  feed: [Reading<Value, Payload>],
+  since: Moment,
+) {
+  require is_valid_feed(feed)
+  claim if scan(side, feed, since) is some(best) {
+    best.at >= since and any reading in feed { identical(reading, best) }
+  }
+
+  claim every reading in feed {
+    if reading.at >= since {
+      scan(side, feed, since) is some(best) and not outranks(side, reading.value, best.value)
+    }
+  }
+
+  if feed.size > 0 { scan_misses_nothing(side, feed[1..], since) }
+}
+
+pub proof fn first_contender_is_extreme<Value: Ordered + Copy, Payload: Copy>(
+  side: Side,
+  feed: [Reading<Value, Payload>],
+  since: Moment,
+) {
+  require is_valid_feed(feed)
+  claim identical(contenders(side, feed, since).first(), scan(side, feed, since))
+
+  if feed.size > 0 {
+    first_contender_is_extreme(side, feed[1..], since)
+    scan_misses_nothing(side, feed[1..], since)
+  }
 }

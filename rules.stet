@@ -40,3 +40,19 @@ pub spec fn contenders<Value: Ordered + Copy, Payload: Copy>(
   is_unmatched = every later in feed[1..] { outranks(side, first.value, later.value) }
   if first.at >= horizon and is_unmatched { [first] + rest } else { rest }
 }
+
+// The extreme that's found by looking at every reading. An older one only wins by beating the rest.
+pub spec fn scan<Value: Ordered + Copy, Payload: Copy>(
+  side: Side,
+  feed: [Reading<Value, Payload>],
+  since: Moment,
+) -> Reading<Value, Payload>? {
+  first = feed.first() else return none
+  best_of_rest = scan(side, feed[1..], since)
+  if first.at < since { return best_of_rest }
+  if best_of_rest is some(best) and not outranks(side, first.value, best.value) {
+    best
+  } else {
+    first
+  }
+}
