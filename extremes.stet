@@ -5,7 +5,7 @@ pub module
 import ./lemmas
 import ./queue { Queue }
 import ./readings { Side }
-import ./rules { contenders, is_valid_feed, scan }
+import ./rules { contenders, is_valid_feed, scan, time_since_beaten }
 
 // Arithmetic on times stops at the end of their range.
 const earliest_moment = Moment.epoch() - Duration.from_seconds(Int.max_value())
@@ -108,12 +108,20 @@ pub fn Tracker.add(
   claim if succeeds { @horizon == max(old @horizon, at - @retention) }
   claim @retention == old @retention
 
+  // The arrival is told what a scan of the earlier readings would tell it.
+  claim if succeeds {
+    result.since_higher == time_since_beaten(:high, old @feed, @horizon, at, old value)
+      and result.since_lower == time_since_beaten(:low, old @feed, @horizon, at, old value)
+  }
+
   if @refusal(at, value) is some(reason) { fail reason }
 
   reading = Reading { at, value, payload }
   @advance(at)
   proof lemmas.contenders_after_arrival(:high, @feed, @horizon, reading)
   proof lemmas.contenders_after_arrival(:low, @feed, @horizon, reading)
+  proof lemmas.last_to_outrank_is_a_contender(:high, @feed, @horizon, reading.value)
+  proof lemmas.last_to_outrank_is_a_contender(:low, @feed, @horizon, reading.value)
   @feed = proof_only(@feed + [reading])
   @newest = at
   Arrival { since_higher: @highs.push(reading), since_lower: @lows.push(reading) }

@@ -67,3 +67,21 @@ pub proof fn first_contender_is_extreme<Value: Ordered + Copy, Payload: Copy>(
     scan_misses_nothing(side, feed[1..], since)
   }
 }
+
+// The last reading to beat a value also beats everything after it, so it hasn't been discarded.
+pub proof fn last_to_outrank_is_a_contender<Value: Ordered + Copy, Payload: Copy>(
+  side: Side,
+  feed: [Reading<Value, Payload>],
+  horizon: Moment,
+  value: Value,
+) {
+  require is_valid_feed(feed)
+  claim identical(
+    those_outranking(side, contenders(side, feed, horizon), value).last(),
+    those_outranking(side, those_since(feed, horizon), value).last(),
+  )
+
+  if feed.size > 0 {
+    last_to_outrank_is_a_contender(side, feed[1..], horizon, value)
+  }
+}

@@ -56,3 +56,14 @@ pub spec fn scan<Value: Ordered + Copy, Payload: Copy>(
     first
   }
 }
+
+// The time from the last unexpired reading that beats `value` until `at`.
+pub spec fn time_since_beaten<Value: Ordered + Copy, Payload: Copy>(
+  side: Side,
+  feed: [Reading<Value, Payload>],
+  horizon: Moment,
+  at: Moment,
+  value: Value,
+) -> Duration? {
+  those_outranking(side, those_since(feed, horizon), value).last().map(last => at - last.at)
+}
