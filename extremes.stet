@@ -2,6 +2,8 @@
 
 pub module
 
+must not panic
+
 import ./lemmas
 import ./queue { Queue }
 import ./readings { Side }
@@ -221,3 +223,6 @@ spec fn Tracker.matches_scan(
     :incomplete(found) => since < @horizon and identical(found, expected)
   }
 }
+
+// Every reading that was ever accepted, for use in claims.
+pub spec fn Tracker.all_readings(self) -> [Reading<Value, Payload>] { @feed }

@@ -85,3 +85,18 @@ pub proof fn last_to_outrank_is_a_contender<Value: Ordered + Copy, Payload: Copy
     last_to_outrank_is_a_contender(side, feed[1..], horizon, value)
   }
 }
+
+pub proof fn scan_of_shorter_window<Value: Ordered + Copy, Payload: Copy>(
+  side: Side,
+  feed: [Reading<Value, Payload>],
+  since: Moment,
+  later: Moment,
+) {
+  require is_valid_feed(feed), since <= later
+  claim if scan(side, feed, later) is some(best) { best.at >= later }
+  claim if scan(side, feed, since) is some(best) and best.at >= later {
+    identical(scan(side, feed, later), some(best))
+  }
+
+  if feed.size > 0 { scan_of_shorter_window(side, feed[1..], since, later) }
+}

@@ -1,8 +1,49 @@
-// Generic code is proved for the types that it's given, so this file gives the tracker several.
-// The package's users can't import it.
+// This file is only here for its proofs, and the package's users can't import it.
 
-import ./extremes { Retention, Tracker }
+import ./extremes { Extreme, Retention, Tracker }
+import ./lemmas
+import ./readings { Side }
 
+// If nothing else arrives, an extreme stays the answer up to the moment that it gave. After that,
+// only a later reading can be.
+fn ask_before_and_after<Value: Ordered + Copy + Owned, Payload: Copy + Owned>(
+  edit tracker: Tracker<Value, Payload>,
+  side: Side,
+  since: Moment,
+  now: Moment,
+) -> (Extreme<Value, Payload>?, Extreme<Value, Payload>?) {
+  claim if result is (some(before), after) {
+    if now <= before.expires_after {
+      identical(after, some(before))
+    } else {
+      if after is some(next) { next.at > before.at }
+    }
+  }
+
+  first_answer = ask(tracker, side, since)
+  spec old_start = max(since, tracker.horizon)
+  tracker.advance(now)
+  proof lemmas.scan_of_shorter_window(
+    side,
+    tracker.all_readings(),
+    old_start,
+    max(since, tracker.horizon),
+  )
+  (first_answer, ask(tracker, side, since))
+}
+
+fn ask<Value: Ordered + Copy + Owned, Payload: Copy + Owned>(
+  tracker: Tracker<Value, Payload>,
+  side: Side,
+  since: Moment,
+) -> Extreme<Value, Payload>? {
+  answer = if side == :high { tracker.high_since(since) } else { tracker.low_since(since) }
+  match answer {
+    :complete(found) | :incomplete(found) => found
+  }
+}
+
+// Generic code is proved for the types that it's given, so the functions below give it several.
 fn call_everything<Value: Ordered + Copy + Owned, Payload: Copy + Owned>(
   retention: Retention,
   at: Moment,
@@ -15,6 +56,7 @@ fn call_everything<Value: Ordered + Copy + Owned, Payload: Copy + Owned>(
   _ = tracker.high_since(at)
   _ = tracker.low_since(at)
   _ = tracker.entry_count()
+  _ = ask_before_and_after(edit tracker, :high, at, at)
 }
 
 pub fn with_ints(retention: Retention, at: Moment, value: Int, payload: Int) {
