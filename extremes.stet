@@ -6,16 +6,13 @@ must not panic
 
 import ./lemmas
 import ./queue { Queue }
-import ./readings { Side }
+import ./readings { Reading, Side }
 import ./rules { contenders, is_valid_feed, scan, time_since_beaten }
 
 // Arithmetic on times stops at the end of their range.
 const earliest_moment = Moment.epoch() - Duration.from_seconds(Int.max_value())
 
 pub type Retention = Duration where it >= 0s
-
-// A value, with its time (`at`) and its payload.
-pub type Reading<Value, Payload = ()> = readings.Reading<Value, Payload>
 
 // Keeps just the readings that could still be a high or a low. Leave out Payload if there is none.
 //
@@ -35,6 +32,8 @@ pub type Tracker<Value: Ordered + Copy + Owned, Payload: Copy + Owned = ()> {
   // A reading is kept until it expires or a later one equals or beats it, and no longer.
   claim identical(@highs.readings.items(), contenders(:high, @feed, @horizon))
   claim identical(@lows.readings.items(), contenders(:low, @feed, @horizon))
+
+  // The other fields agree with the feed, so an accepted reading belongs at the back of each queue.
   claim is_valid_feed(@feed) and @newest == @feed.last()?.at
   claim @highs.side == :high and @lows.side == :low
   claim every kept in @highs.readings.items() { @newest is some(newest) and kept.at <= newest }
@@ -93,13 +92,15 @@ pub fn Tracker.new(retention: Retention) -> Tracker<Value, Payload> {
 }
 
 // Adds a reading, in amortized constant time. Readings may share a time, and then the one that's
-// added last is the newest.
+// added last is the newest. A time far in the future expires everything else, and readings from
+// before it are then refused, so check a time that you don't trust.
 pub fn Tracker.add(
   edit self,
   at: Moment,
   take value: Value,
   take payload: Payload,
 ) -> ignorable Arrival fails Refusal {
+  // Only a NaN, an expired reading or one that's out of order is refused, and that changes nothing.
   claim fails
     == (old value != old value or at < old @horizon or any earlier in old @feed { at < earlier.at })
   claim if fails { identical(self, old self) }
@@ -225,4 +226,4 @@ spec fn Tracker.matches_scan(
 }
 
 // Every reading that was ever accepted, for use in claims.
-pub spec fn Tracker.all_readings(self) -> [Reading<Value, Payload>] { @feed }
+internal spec fn Tracker.all_readings(self) -> [Reading<Value, Payload>] { @feed }

@@ -15,10 +15,7 @@ pub proof fn contenders_after_arrival<Value: Ordered + Copy, Payload: Copy>(
     those_outranking(side, contenders(side, feed, horizon), arrival.value) + [arrival],
   )
 
-  if feed.size > 0 {
-    contenders_after_arrival(side, feed[1..], horizon, arrival)
-    prove identical((feed + [arrival])[1..], feed[1..] + [arrival])
-  }
+  if feed.size > 0 { contenders_after_arrival(side, feed[1..], horizon, arrival) }
 }
 
 pub proof fn contenders_since<Value: Ordered + Copy, Payload: Copy>(
