@@ -12,3 +12,9 @@
 4. An extreme expires when its answer said that it would.
 5. An arrival learns the time since the latest unexpired reading that beat it, or that there is none.
 6. A refused reading changes nothing.
+
+## Other rules
+- If several reasons to refuse a reading apply, `:not_comparable` comes first, then `:out_of_order`, then `:expired`.
+- A query from before the retention period is incomplete even if no reading has expired yet. A tracker that has never been given a time answers `:complete(none)` to every query.
+- The floats 0.0 and -0.0 tie, and infinities are ordinary values.
+- `expires_after` stops at the last Moment that there is.

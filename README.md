@@ -1,3 +1,78 @@
 # extremes
 
-A Stet package that answers the highest and lowest value since any recent moment.
+A Stet package that answers the highest and lowest value since any recent moment, and says when each will expire. One tracker serves the last minute, hour and day from one pair of monotonic queues, and discards each reading as soon as it can never again be an extreme.
+
+## Using it
+Add this folder to your project with `stet add DIR local/extremes`.
+
+```stet
+import local/extremes { Tracker }
+
+fn main() {
+  now = Clock.now()
+
+  // Values can be of any ordered type. With no payload, write Tracker<F64> and pass ().
+  var temperatures = Tracker<F64, Text>.new(24h)
+  temperatures.add(now - 3h, 31.5, "roof")
+  temperatures.add(now - 20m, 18.0, "cellar")
+
+  arrival = temperatures.add(now - 10s, 24.5, "porch")
+  if arrival.since_higher is some(gap) { Console.print("The warmest in {gap / 1m} minutes") }
+
+  // The tracker reads no clock, so tell it that time has passed.
+  temperatures.advance(now)
+  for window in [1h, 24h, 48h] {
+    Console.print(match temperatures.high_since(now - window) {
+      :complete(some(high)) => "{high.value} on the {high.payload}"
+      :complete(none) => "No readings"
+      :incomplete(_) => "That's too long ago to be sure"
+    })
+  }
+}
+```
+```text
+The warmest in 179 minutes
+24.5 on the porch
+31.5 on the roof
+That's too long ago to be sure
+```
+
+demo/main.stet is a small dashboard. Build and run it with `stet build demo/main.stet -o tmp/demo && tmp/demo`.
+
+| Call | What it does |
+|-|-|
+| `Tracker<Value, Payload>.new(retention)` | Makes an empty tracker. |
+| `add(at, value, payload)` | Adds a reading, and returns an `Arrival`. Its `since_higher` and `since_lower` are the time since the last strictly higher and lower reading, or none if the retention period has none. |
+| `high_since(time)`, `low_since(time)` | Return the extreme at or after that time, as `:complete(found)` or `:incomplete(found)`. An incomplete answer covers just the retention period. `found` is none, or an `Extreme` with `at`, `value`, `payload` and `expires_after`. |
+| `advance(now)` | Lets time pass with no reading, and discards what has expired. |
+| `horizon` | The earliest time for which a query is complete. |
+| `retention`, `newest` | The retention period's length, and the last reading's time. |
+| `entry_count()` | How many entries the two queues hold. |
+
+- **The present** is the latest time that `add` or `advance` has accepted. The retention period starts `retention` before it, and includes both ends.
+- **`expires_after`** is the last moment at which an extreme is in the retention period. It leaves a shorter window after `at + window`.
+- **`add` fails** with `:out_of_order` for a reading that's older than the last one, `:expired` for one from before the retention period, and `:not_comparable` for a value that is or holds a NaN. Readings may share a time, and may lag behind `advance`.
+- **Times are believed.** One that's far in the future expires everything else, and correctly dated readings are then refused. Check a time that you don't trust before you add it.
+
+## Cost
+An add takes amortized constant time, and a query is a binary search. bench/main.stet retains a day of Ints at 100 readings a second:
+
+| Values | Entries held | An add | A query |
+|-|-:|-:|-:|
+| Noise | 33 | 35 ns | 20 ns |
+| A steady fall, which is the worst case | 8.6 million, with a peak of 400 MB | 20 ns | 1.4 µs |
+
+A queue keeps the memory of its largest size, and reuses it.
+
+## What's proved
+- Within the retention period, an answer is what a scan of every accepted reading finds, with its payload, and a tie goes to the newest.
+- An answer is marked incomplete exactly when the query reaches back past the retention period. A complete one never misses a higher or lower reading.
+- Each queue keeps a reading until it expires or a later one equals or beats it, and no longer.
+- If nothing else arrives, an extreme stays the answer to its query up to `expires_after`, and is gone after that.
+- An arrival learns the time since the latest unexpired reading that beat it, or that there is none.
+- A reading is refused in just the three cases above, and a refusal changes nothing.
+- No call on a tracker panics.
+
+The proofs are checked for values of Int, F64 and Text (proved.stet). rules.stet defines their terms, such as the scan.
+
+Only tested are other types of value, which reason a refusal gives, and `entry_count`. tests/scan.tests also compares the whole package with a separate model. Speed and memory are only measured. A negative retention is checked for at run time, and panics.
