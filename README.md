@@ -73,6 +73,6 @@ A queue keeps the memory of its largest size, and reuses it.
 - A reading is refused in just the three cases above, and a refusal changes nothing.
 - No call on a tracker panics.
 
-The proofs are checked for values of Int, F64 and Text (proved.stet). rules.stet defines their terms, such as the scan.
+The proofs are checked for values of Int, F64, Text and `List<Int>` (proved.stet), and your release checks them again for the types that you use. rules.stet defines their terms, such as the scan.
 
 Only tested are other types of value, which reason a refusal gives, and `entry_count`. tests/scan.tests also compares the whole package with a separate model. Speed and memory are only measured. A negative retention is checked for at run time, and panics.

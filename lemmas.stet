@@ -3,6 +3,19 @@
 import ./readings { Reading, Side }
 import ./rules { contenders, is_valid_feed, outranks, scan, those_outranking, those_since }
 
+// A user's release proves the claims again for its own types. The prover finds these laws of order
+// by itself for a number or a text, but for a list they have to be cited.
+pub proof fn order_laws<Value: Ordered>(side: Side, first: Value, second: Value, third: Value) {
+  require first == first, second == second, third == third
+  claim if outranks(side, first, second) and outranks(side, second, third) {
+    outranks(side, first, third)
+  }
+
+  claim if outranks(side, first, third) {
+    outranks(side, first, second) or outranks(side, second, third)
+  }
+}
+
 pub proof fn contenders_after_arrival<Value: Ordered + Copy, Payload: Copy>(
   side: Side,
   feed: [Reading<Value, Payload>],
@@ -72,7 +85,7 @@ pub proof fn last_to_outrank_is_a_contender<Value: Ordered + Copy, Payload: Copy
   horizon: Moment,
   value: Value,
 ) {
-  require is_valid_feed(feed)
+  require is_valid_feed(feed), value == value
   claim identical(
     those_outranking(side, contenders(side, feed, horizon), value).last(),
     those_outranking(side, those_since(feed, horizon), value).last(),
@@ -80,6 +93,15 @@ pub proof fn last_to_outrank_is_a_contender<Value: Ordered + Copy, Payload: Copy
 
   if feed.size > 0 {
     last_to_outrank_is_a_contender(side, feed[1..], horizon, value)
+
+    // If the first reading beats the value, so does any later one that equals or beats the first.
+    prove every later in feed[1..] {
+      if outranks(side, feed[0].value, value) {
+        outranks(side, feed[0].value, later.value) or outranks(side, later.value, value)
+      }
+    } by {
+      order_laws(side, feed[0].value, later.value, value)
+    }
   }
 }
 

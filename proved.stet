@@ -70,3 +70,7 @@ pub fn with_floats(retention: Retention, at: Moment, value: F64, payload: Text) 
 pub fn with_texts(retention: Retention, at: Moment, value: Text) {
   call_everything(retention, at, value, ())
 }
+
+pub fn with_lists(retention: Retention, at: Moment, value: List<Int>) {
+  call_everything(retention, at, value, ())
+}

@@ -3,6 +3,7 @@
 // Each reading beats all those behind it, so the extreme since any time is the first reading from
 // that time on.
 
+import ./lemmas
 import ./readings { Reading, Side }
 import ./rules { is_valid_feed, outranks, those_outranking, those_since }
 
@@ -40,6 +41,11 @@ pub fn Queue.push(edit self, take reading: Reading<Value, Payload>) -> Duration?
     decreases @readings.size
 
     @readings.pop_back()
+  }
+
+  // The last one left beats the new reading, so all those ahead of it do too.
+  prove every i in 0..@readings.size { outranks(@side, before[i].value, reading.value) } by {
+    lemmas.order_laws(@side, before[i].value, before[@readings.size - 1].value, reading.value)
   }
 
   prove identical(@readings.items(), survivors)
