@@ -45,6 +45,7 @@ pub fn Queue.push(edit self, take reading: Reading<Value, Payload>) -> Duration?
 
   // The last one left beats the new reading, so all those ahead of it do too.
   prove every i in 0..@readings.size { outranks(@side, before[i].value, reading.value) } by {
+    // Citing the law spares a search for it in each type that a user tracks.
     lemmas.order_laws(@side, before[i].value, before[@readings.size - 1].value, reading.value)
   }
 
