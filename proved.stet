@@ -1,6 +1,6 @@
 // This file is only here for its proofs, and the package's users can't import it.
 
-import ./extremes { Extreme, Retention, Tracker }
+import ./extremes { Extreme, Tracker }
 import ./lemmas
 import ./readings { Side }
 
@@ -45,12 +45,14 @@ fn ask<Value: Ordered + Copy + Owned, Payload: Copy + Owned>(
 
 // Generic code is proved for the types that it's given, so the functions below give it several.
 fn call_everything<Value: Ordered + Copy + Owned, Payload: Copy + Owned>(
-  retention: Retention,
+  edit tracker: Tracker<Value, Payload>,
   at: Moment,
   value: Value,
   payload: Payload,
 ) {
-  var tracker = Tracker<Value, Payload>.new(retention)
+  claim never panics
+
+  _ = Tracker<Value, Payload>.new(tracker.retention)
   tracker.add(at, value, payload)
   tracker.advance(at)
   _ = tracker.high_since(at)
@@ -59,18 +61,18 @@ fn call_everything<Value: Ordered + Copy + Owned, Payload: Copy + Owned>(
   _ = ask_before_and_after(edit tracker, :high, at, at)
 }
 
-pub fn with_ints(retention: Retention, at: Moment, value: Int, payload: Int) {
-  call_everything(retention, at, value, payload)
+pub fn with_ints(edit tracker: Tracker<Int, Int>, at: Moment, value: Int, payload: Int) {
+  call_everything(edit tracker, at, value, payload)
 }
 
-pub fn with_floats(retention: Retention, at: Moment, value: F64, payload: Text) {
-  call_everything(retention, at, value, payload)
+pub fn with_floats(edit tracker: Tracker<F64, Text>, at: Moment, value: F64, payload: Text) {
+  call_everything(edit tracker, at, value, payload)
 }
 
-pub fn with_texts(retention: Retention, at: Moment, value: Text) {
-  call_everything(retention, at, value, ())
+pub fn with_texts(edit tracker: Tracker<Text>, at: Moment, value: Text) {
+  call_everything(edit tracker, at, value, ())
 }
 
-pub fn with_lists(retention: Retention, at: Moment, value: List<Int>) {
-  call_everything(retention, at, value, ())
+pub fn with_lists(edit tracker: Tracker<List<Int>>, at: Moment, value: List<Int>) {
+  call_everything(edit tracker, at, value, ())
 }
