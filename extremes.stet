@@ -104,6 +104,20 @@ pub fn Tracker.add(
   claim fails
     == (old value != old value or at < old @horizon or any earlier in old @feed { at < earlier.at })
   claim if fails { identical(self, old self) }
+
+  // The reason is the first that applies. So a NaN is never blamed on its time, which would invite
+  // the caller to send it again with a later one.
+  claim if fails reason {
+    reason
+      == if old value != old value {
+        :not_comparable
+      } else if any earlier in old @feed { at < earlier.at } {
+        :out_of_order
+      } else {
+        :expired
+      }
+  }
+
   claim if succeeds {
     identical(@feed, old @feed + [Reading { at, value: old value, payload: old payload }])
   }

@@ -58,6 +58,33 @@ test "a NaN inside a value is refused too" {
   expect tracker.add(second(1), (1, 0.0 / 0.0), ()) fails :not_comparable
 }
 
+// What a tracker says to a reading, after one at 100 and with its present at `now`.
+fn refusal_of(now: Int, at: Int, value: F64) -> Refusal? {
+  var tracker = Tracker<F64>.new(60s)
+  tracker.add(second(100), 1.0, ()) catch _ { panic("the first reading is valid") }
+  tracker.advance(second(now))
+  tracker.add(second(at), value, ()) catch reason { return reason }
+  none
+}
+
+// Every combination of the three reasons.
+test refusal_of {
+  100, 100, 2.0       => none
+  100, 100, 0.0 / 0.0 => :not_comparable
+  100, 99, 2.0        => :out_of_order
+  100, 99, 0.0 / 0.0  => :not_comparable
+  200, 139, 2.0       => :expired
+  200, 139, 0.0 / 0.0 => :not_comparable
+  200, 99, 2.0        => :out_of_order  // It has expired too.
+  200, 99, 0.0 / 0.0  => :not_comparable
+}
+
+test "each refusal says what was wrong" {
+  expect "{Refusal.not_comparable}" == "the reading's value can't be compared with others"
+  expect "{Refusal.out_of_order}" == "the reading is older than the one before it"
+  expect "{Refusal.expired}" == "the reading is older than the retention period"
+}
+
 test "the two zeros of a float tie" {
   var tracker = Tracker<F64, Text>.new(60s)
   tracker.add(second(1), 0.0, "older")
