@@ -7,10 +7,11 @@ set -eu
 small=256
 large=65536
 logarithmic=200
+constant=105
 
-# work TREND SIZE CALL prints the work that it takes to fill a feed and then make the call on it.
+# work LINE prints the work that a line of Stet takes.
 work() {
-  if ! report=$(stet eval tests/cost.tests --cost "var feed = Feed.full(:$1, $2); feed.$3"); then
+  if ! report=$(stet eval tests/cost.tests --cost "$1"); then
     echo "$report" >&2
     exit 1
   fi
@@ -18,19 +19,42 @@ work() {
   echo "$report" | grep -o '[0-9]* units of work' | grep -o '[0-9]*'
 }
 
-# check METHOD PERCENT fails if 1,000 rounds of the method take more than that share of the work on
-# a large feed that they take on a small one.
+# compare NAME SMALL_WORK LARGE_WORK LIMIT fails if the large is over LIMIT percent of the small.
+compare() {
+  percent=$((100 * $3 / $2))
+  echo "$1: a large feed takes $percent% of a small one's work, and the limit is $4%"
+  [ "$percent" -le "$4" ] || exit 1
+}
+
+# work_of_call TREND SIZE CALL prints the work of a call on a full feed, leaving out filling it.
+work_of_call() {
+  before=$(work "var feed = Feed.full(:$1, $2)") || exit 1
+  after=$(work "var feed = Feed.full(:$1, $2); feed.$3") || exit 1
+  echo $((after - before))
+}
+
+# check CALL LIMIT compares the call's work on a large feed and a small one.
 check() {
   for trend in falling rising; do
-    small_start=$(work $trend $small "$1(0)")
-    small_end=$(work $trend $small "$1(1000)")
-    large_start=$(work $trend $large "$1(0)")
-    large_end=$(work $trend $large "$1(1000)")
-    percent=$((100 * (large_end - large_start) / (small_end - small_start)))
-    echo "$1, $trend: a large feed takes $percent% of a small one's work, and the limit is $2%"
-    [ "$percent" -le "$2" ] || exit 1
+    small_work=$(work_of_call $trend $small "$1")
+    large_work=$(work_of_call $trend $large "$1")
+    compare "$1, $trend" "$small_work" "$large_work" "$2"
   done
 }
 
-check ask_across $logarithmic
-check ask_outside $logarithmic
+# check_amortized CALL compares the work, for each reading, of filling a feed and then the call.
+check_amortized() {
+  for trend in falling rising; do
+    small_work=$(work "var feed = Feed.full(:$trend, $small); feed.$1")
+    large_work=$(work "var feed = Feed.full(:$trend, $large); feed.$1")
+    compare "filling and $1, $trend" $((small_work / small)) $((large_work / large)) $constant
+  done
+}
+
+check 'ask_across(1000)' $logarithmic
+check 'ask_outside(1000)' $logarithmic
+check 'add_more(1000)' $constant
+check 'add_ties(1000)' $constant
+check 'idle(1000)' $constant
+check_amortized 'spike()'
+check_amortized 'go_quiet()'

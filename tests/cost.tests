@@ -5,6 +5,7 @@
 // lifts that limit. test/cost.sh sets tighter ones, using the same helpers.
 
 import extremes { Answer, Tracker }
+import sim
 
 const interval = 10ms
 
@@ -31,6 +32,34 @@ fn Feed.add_more(edit self, count: Int) {
     @tracker.add(time_of(@count), @trend.slope * @count, @count) catch _ { panic("it's in order") }
     @count += 1
   }
+}
+
+// Repeats the newest reading, which discards one from the back of the long queue each time.
+fn Feed.add_ties(edit self, count: Int) {
+  newest = @count - 1
+  for _ in 0..count {
+    @tracker.add(time_of(newest), @trend.slope * newest, newest) catch _ { panic("it's in order") }
+  }
+}
+
+// Makes the calls that leave the queues as they are.
+fn Feed.idle(edit self, count: Int) {
+  for _ in 0..count {
+    @tracker.advance(time_of(@count - 1))
+    expect @tracker.add(time_of(@count - 2), 0, 0) fails :out_of_order
+    expect @tracker.entry_count() == @size + 1
+  }
+}
+
+// Empties the long queue in one call, by a reading that beats all of it.
+fn Feed.spike(edit self) {
+  @tracker.add(time_of(@count - 1), -@trend.slope, @count) catch _ { panic("it's in order") }
+}
+
+// Empties the long queue in one call, by letting all of it expire.
+fn Feed.go_quiet(edit self) {
+  @count += @size
+  @tracker.advance(time_of(@count))
 }
 
 // Asks the long queue about windows that start evenly across the retention period. The first
@@ -61,4 +90,34 @@ test "a query doesn't walk a long queue" {
   feed = Feed.full(each(Trend.all), 300_000)
   feed.ask_across(300_000)
   feed.ask_outside(300_000)
+}
+
+test "an add doesn't walk a long queue, and nor does a call that changes nothing" {
+  var feed = Feed.full(each(Trend.all), 300_000)
+  feed.add_more(300_000)
+  feed.add_ties(300_000)
+  feed.idle(300_000)
+}
+
+test "one call can empty a long queue" {
+  var feed = Feed.full(each(Trend.all), 300_000)
+  feed.go_quiet()
+  expect feed.tracker.entry_count() == 0
+
+  // The spike is in both queues, and the reading before it is still the other side's extreme.
+  feed.add_more(300_000)
+  feed.spike()
+  expect feed.tracker.entry_count() == 3
+}
+
+// An `expect` allocates, so the helpers that this calls have none.
+test "a tracker that has been full needs no more memory, even after it empties" {
+  var feed = Feed.full(each(Trend.all), 1000)
+  expect sim.bytes_allocated(() => {
+    feed.add_more(10_000)
+    feed.add_ties(10_000)
+    feed.go_quiet()
+    feed.add_more(10_000)
+    feed.spike()
+  }) == 0
 }
