@@ -71,8 +71,10 @@ A queue keeps the memory of its largest size, and reuses it.
 - If nothing else arrives, an extreme stays the answer to its query up to `expires_after`, and is gone after that.
 - An arrival learns the time since the latest unexpired reading that beat it, or that there is none.
 - A reading is refused in just the three cases above, and a refusal changes nothing. Its reason is the first that applies of `:not_comparable`, `:out_of_order` and `:expired`.
-- No call on a tracker panics.
+- `entry_count` is the number of readings that each queue has to keep, added together.
+- No method changes `retention` or moves `horizon` back, and the other proofs count every reading that was ever accepted. That also binds any method that's added later.
+- Every call on a tracker ends, and none panics.
 
 The proofs are checked for values of Int, F64, Text and `List<Int>` (proved.stet), and your release checks them again for the types that you use. rules.stet defines their terms, such as the scan.
 
-Only tested are other types of value, the wording of a refusal, and `entry_count`. tests/scan.tests also compares the whole package with a separate model. Speed and memory are only measured. A negative retention is checked for at run time, and panics.
+Only tested are other types of value and the wording of a refusal. tests/scan.tests also compares the whole package with a separate model. Speed and memory are only measured. A negative retention is checked for at run time, and panics.

@@ -39,6 +39,15 @@ pub type Tracker<Value: Ordered + Copy + Owned, Payload: Copy + Owned = ()> {
   claim every kept in @highs.readings.items() { @newest is some(newest) and kept.at <= newest }
   claim every kept in @lows.readings.items() { @newest is some(newest) and kept.at <= newest }
 
+  // The other claims are only as good as the feed and the retention period, so no method that's
+  // added later may forget a reading, bring back one that expired, or move an `expires_after`.
+  claim every method {
+    @feed.size >= (old @feed).size
+      and identical(@feed[..(old @feed).size], old @feed)
+      and @horizon >= old @horizon
+      and @retention == old @retention
+  }
+
 // A reading that's the highest or the lowest since some time.
 pub data Extreme<Value, Payload = ()> {
   at: Moment,
@@ -216,7 +225,11 @@ fn Tracker.answer(self, side: Side, since: Moment) -> Answer<Value, Payload> {
 }
 
 // How many entries the two queues hold together. Only the newest reading is in both.
-pub fn Tracker.entry_count(self) -> Int { @highs.readings.size + @lows.readings.size }
+pub fn Tracker.entry_count(self) -> Int {
+  claim result == contenders(:high, @feed, @horizon).size + contenders(:low, @feed, @horizon).size
+
+  @highs.readings.size + @lows.readings.size
+}
 
 // The answer is what a scan of the unexpired readings finds, and is incomplete exactly when the
 // query reaches further back.

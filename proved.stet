@@ -51,6 +51,7 @@ fn call_everything<Value: Ordered + Copy + Owned, Payload: Copy + Owned>(
   payload: Payload,
 ) {
   claim never panics
+  claim terminates
 
   _ = Tracker<Value, Payload>.new(tracker.retention)
   tracker.add(at, value, payload)
