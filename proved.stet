@@ -3,6 +3,7 @@
 import ./extremes { Extreme, Tracker }
 import ./lemmas
 import ./readings { Side }
+import ./rules { scan }
 
 // If nothing else arrives, an extreme stays the answer up to the moment that it gave. After that,
 // only a later reading can be.
@@ -19,6 +20,10 @@ fn ask_before_and_after<Value: Ordered + Copy + Owned, Payload: Copy + Owned>(
       if after is some(next) { next.at > before.at }
     }
   }
+
+  // Both answers are the tracker's own, so the claim above isn't met by finding nothing.
+  claim result.0?.at == scan(side, old tracker.all_readings(), max(since, old tracker.horizon))?.at
+  claim result.1?.at == scan(side, tracker.all_readings(), max(since, tracker.horizon))?.at
 
   first_answer = ask(tracker, side, since)
   spec old_start = max(since, tracker.horizon)
