@@ -119,3 +119,62 @@ pub proof fn scan_of_shorter_window<Value: Ordered + Copy, Payload: Copy>(
 
   if feed.size > 0 { scan_of_shorter_window(side, feed[1..], since, later) }
 }
+
+pub proof fn last_to_outrank_is_the_latest<Value: Ordered + Copy, Payload: Copy>(
+  side: Side,
+  feed: [Reading<Value, Payload>],
+  horizon: Moment,
+  value: Value,
+) {
+  spec winner = those_outranking(side, those_since(feed, horizon), value).last()
+
+  require is_valid_feed(feed)
+
+  claim if winner is some(last) {
+    any reading in feed { reading.at == last.at }
+  }
+
+  claim every reading in feed {
+    if reading.at >= horizon and outranks(side, reading.value, value) {
+      winner is some(last) and reading.at <= last.at
+    }
+  }
+
+  if feed.size > 0 {
+    last_to_outrank_is_the_latest(side, feed[1..], horizon, value)
+  }
+}
+
+// Where in the feed a scan's reading is, if it finds one.
+spec fn scan_position<Value: Ordered + Copy, Payload: Copy>(
+  side: Side,
+  feed: [Reading<Value, Payload>],
+  since: Moment,
+) -> Int {
+  first = feed.first() else return 0
+  is_best = first.at >= since
+    and every later in feed[1..] { outranks(side, first.value, later.value) }
+  if is_best { 0 } else { 1 + scan_position(side, feed[1..], since) }
+}
+
+pub proof fn scan_beats_all_newer<Value: Ordered + Copy, Payload: Copy>(
+  side: Side,
+  feed: [Reading<Value, Payload>],
+  since: Moment,
+) {
+  spec position = scan_position(side, feed, since)
+
+  require is_valid_feed(feed)
+
+  claim if scan(side, feed, since) is some(best) {
+    0 <= position < feed.size
+      and identical(feed[position], best)
+      and best.at >= since
+      and every newer in feed[position + 1..] { outranks(side, best.value, newer.value) }
+  }
+
+  if feed.size > 0 {
+    scan_beats_all_newer(side, feed[1..], since)
+    scan_misses_nothing(side, feed[1..], since)
+  }
+}

@@ -1,6 +1,6 @@
 // This file is only here for its proofs, and the package's users can't import it.
 
-import ./extremes { Extreme, Tracker }
+import ./extremes { Arrival, Extreme, Tracker }
 import ./lemmas
 import ./readings { Side }
 import ./rules { scan }
@@ -48,6 +48,60 @@ fn ask<Value: Ordered + Copy + Owned, Payload: Copy + Owned>(
   }
 }
 
+// A reading is never announced as a record for longer than it is, as in "the warmest in an hour"
+// when it was warmer ten minutes ago. This uses none of the terms in rules.stet, in case one is
+// wrong.
+fn announce<Value: Ordered + Copy + Owned, Payload: Copy + Owned>(
+  edit tracker: Tracker<Value, Payload>,
+  at: Moment,
+  value: Value,
+  payload: Payload,
+) -> Arrival {
+  claim if succeeds {
+    every earlier in old tracker.all_readings() {
+      if earlier.at >= tracker.horizon and earlier.value > value {
+        result.since_higher is some(gap) and 0s <= gap <= at - earlier.at
+      }
+    }
+  }
+
+  claim if succeeds {
+    every earlier in old tracker.all_readings() {
+      if earlier.at >= tracker.horizon and earlier.value < value {
+        result.since_lower is some(gap) and 0s <= gap <= at - earlier.at
+      }
+    }
+  }
+
+  spec feed = tracker.all_readings()
+  arrival = tracker.add(at, value, payload)
+  proof lemmas.last_to_outrank_is_the_latest(:high, feed, tracker.horizon, value)
+  proof lemmas.last_to_outrank_is_the_latest(:low, feed, tracker.horizon, value)
+  arrival
+}
+
+// An answer never shows a reading that's made up, expired or from before the window, or one that a
+// newer reading ties. This too uses none of the terms in rules.stet.
+fn show<Value: Ordered + Copy + Owned, Payload: Copy + Owned>(
+  tracker: Tracker<Value, Payload>,
+  side: Side,
+  since: Moment,
+) -> Extreme<Value, Payload>? {
+  spec feed = tracker.all_readings()
+
+  claim if result is some(shown) {
+    shown.at >= since and shown.at >= tracker.horizon and any i in 0..feed.size {
+      identical(
+        (feed[i].at, feed[i].value, feed[i].payload),
+        (shown.at, shown.value, shown.payload),
+      ) and every newer in feed[i + 1..] { newer.value != shown.value }
+    }
+  }
+
+  proof lemmas.scan_beats_all_newer(side, feed, max(since, tracker.horizon))
+  ask(tracker, side, since)
+}
+
 // Generic code is proved for the types that it's given, so the functions below give it several.
 fn call_everything<Value: Ordered + Copy + Owned, Payload: Copy + Owned>(
   edit tracker: Tracker<Value, Payload>,
@@ -65,6 +119,8 @@ fn call_everything<Value: Ordered + Copy + Owned, Payload: Copy + Owned>(
   _ = tracker.low_since(at)
   _ = tracker.entry_count()
   _ = ask_before_and_after(edit tracker, :high, at, at)
+  _ = announce(edit tracker, at, value, payload)
+  _ = show(tracker, :high, at)
 }
 
 pub fn with_ints(edit tracker: Tracker<Int, Int>, at: Moment, value: Int, payload: Int) {
