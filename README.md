@@ -76,6 +76,6 @@ A queue keeps the memory of its largest size, and reuses it.
 - No method changes `retention` or moves `horizon` back, and the other proofs count every reading that was ever accepted. That also binds any method that's added later.
 - Every call on a tracker ends, and none panics.
 
-The proofs are checked for values of Int, F64, Text and `List<Int>` (proved.stet), and your release checks them again for the types that you use. rules.stet defines their terms, such as the scan.
+The proofs are checked for values of Int, F64, Text, `List<Int>` and `(Int, F64)` (proved.stet). For other types, your release only proves what it takes to rule out a panic, and what your own claims rely on. rules.stet defines their terms, such as the scan.
 
 Only tested are other types of value and the wording of a refusal. tests/scan.tests also compares the whole package with a separate model. Speed and memory are only measured. A negative retention is checked for at run time, and panics.

@@ -3,7 +3,7 @@
 import ./readings { Reading, Side }
 import ./rules { contenders, is_valid_feed, outranks, scan, those_outranking, those_since }
 
-// A user's release proves the claims again for its own types. The prover finds these laws of order
+// A user's release proves some claims again for its own types. The prover finds these laws of order
 // by itself for a number or a text, but for a list they have to be cited.
 pub proof fn order_laws<Value: Ordered>(side: Side, first: Value, second: Value, third: Value) {
   require first == first, second == second, third == third

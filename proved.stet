@@ -138,3 +138,8 @@ pub fn with_texts(edit tracker: Tracker<Text>, at: Moment, value: Text) {
 pub fn with_lists(edit tracker: Tracker<List<Int>>, at: Moment, value: List<Int>) {
   call_everything(edit tracker, at, value, ())
 }
+
+// A pair can hold a NaN without being one.
+pub fn with_pairs(edit tracker: Tracker<(Int, F64)>, at: Moment, value: (Int, F64)) {
+  call_everything(edit tracker, at, value, ())
+}
