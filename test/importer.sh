@@ -1,0 +1,56 @@
+#!/bin/sh
+# Uses the package from a project of its own, as a user does.
+set -eu
+
+package=$PWD
+project=$(mktemp -d)
+trap 'rm -rf "$project"' EXIT
+cd "$project"
+stet new . tool empty
+stet add "$package" local/extremes
+
+# readme_block LANGUAGE prints what the README has in a code block of that language.
+readme_block() {
+  awk -v start="\`\`\`$1" '/^```/ { inside = ($0 == start); next } inside' "$package/README.md"
+}
+
+# The README's example prints what the README says.
+readme_block stet > src/main.stet
+readme_block text > expected.txt
+stet run > printed.txt
+diff expected.txt printed.txt
+
+# A user's release proves the queue's claims for its own types, so a proof that only works for the
+# types in proved.stet would stop that release.
+cat > src/main.stet <<'END'
+import local/extremes { Tracker }
+
+data Version { major: Int, name: Text }
+Version is Ordered
+
+type Usd = Decimal(2)
+
+fn check_pair<Value: Ordered + Copy + Owned>(lower: Value, higher: Value) {
+  var tracker = Tracker<Value, Text>.new(1h)
+  start = Moment.epoch()
+  tracker.add(start, higher, "higher")
+  arrival = tracker.add(start + 1s, lower, "lower")
+  tracker.advance(start + 2s)
+  :complete(some(high)) = tracker.high_since(start) else panic("there's no high")
+  :complete(some(low)) = tracker.low_since(start) else panic("there's no low")
+  if high.payload != "higher" or low.payload != "lower" { panic("an extreme is wrong") }
+  if arrival.since_higher != 1s or tracker.entry_count() != 3 { panic("the arrival is wrong") }
+}
+
+fn main() {
+  price: Usd = 1.25
+  check_pair(price, price + price)
+  check_pair(u8(1), u8(2))
+  check_pair(F32(1), F32(2))
+  check_pair([1.5, 2.5], [1.5, 3.5])
+  check_pair(List.filled(1, 1.5), List.filled(2, 1.5))
+  check_pair(Version { major: 2, name: "birch" }, Version { major: 10, name: "ash" })
+}
+END
+stet prove --thorough
+stet run
