@@ -1,3 +1,6 @@
+import sim
+import tasks
+
 fn second(n: Int) -> Moment { Moment.from_seconds(n) }
 
 // The extreme in an answer that has to be complete.
@@ -148,6 +151,20 @@ test "a retention of zero keeps only the present moment" {
   for (at, value) in [(1, 9), (2, 5), (2, 3)] { tracker.add(second(at), value, ()) }
   expect tracker.high_since(second(2)).found()?.value == 5
   expect tracker.high_since(second(1)) is :incomplete(some(high)) and high.value == 5
+}
+
+fn can_retain(retention: Duration) -> Bool {
+  tasks.isolated(() => { _ = Tracker<Int>.new(retention) }) catch tasks.StopReport(_) {
+    return false
+  }
+
+  true
+}
+
+test "a negative retention panics" {
+  expect can_retain(0s)
+  sim.allow_panics(1)
+  expect not can_retain(-1us)
 }
 
 test "the longest retention keeps a reading from the first Moment to the last" {
