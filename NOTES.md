@@ -11,10 +11,11 @@
 3. A reading is kept until it expires or a later one equals or beats it, and no longer.
 4. An extreme expires when its answer said that it would.
 5. An arrival learns the time since the latest unexpired reading that beat it, or that there is none.
-6. A refused reading changes nothing.
+6. A refused reading changes nothing. If several reasons to refuse it apply, `:not_comparable` comes first, then `:out_of_order`, then `:expired`.
+7. A tracker's retention never changes, and its horizon never moves back.
+8. A query takes time that's logarithmic in the length of a queue, and an add takes amortized constant time.
 
 ## Other rules
-- If several reasons to refuse a reading apply, `:not_comparable` comes first, then `:out_of_order`, then `:expired`.
 - A query from before the retention period is incomplete even if no reading has expired yet. A tracker that has never been given a time answers `:complete(none)` to every query.
 - The floats 0.0 and -0.0 tie, and infinities are ordinary values.
 - `expires_after` stops at the last Moment that there is.

@@ -72,10 +72,17 @@ A queue keeps the memory of its largest size, and reuses it.
 - If nothing else arrives, an extreme stays the answer to its query up to `expires_after`, and is gone after that.
 - An arrival learns the time since the latest unexpired reading that beat it, or that there is none. That time is never negative, and never reaches back past a reading that beat it.
 - A reading is refused in just the three cases above, and a refusal changes nothing. Its reason is the first that applies of `:not_comparable`, `:out_of_order` and `:expired`.
-- `entry_count` is the number of readings that each queue has to keep, added together.
+- `entry_count` is the total of the readings that the two queues have to keep.
 - No method changes `retention` or moves `horizon` back, and the other proofs count every reading that was ever accepted. That also binds any method that's added later.
 - Every call on a tracker ends, and none panics.
 
-The proofs are checked for values of Int, F64, Text, `List<Int>` and `(Int, F64)` (proved.stet). For other types, your release only proves what it takes to rule out a panic, and what your own claims rely on. rules.stet defines their terms, such as the scan.
+The proofs are checked for values of Int, F64, Text, `List<Int>` and `(Int, F64)` (proved.stet). For other types, your release only proves what it takes to rule out a panic, and what your own claims rely on. rules.stet defines their terms, such as the scan. The proofs assume that memory doesn't run out, and say nothing about cost.
 
-Only tested are other types of value and the wording of a refusal. tests/scan.tests also compares the whole package with a separate model. Speed and memory are only measured. A negative retention is checked for at run time, and panics.
+## What's only tested
+- **Cost.** A query's work is logarithmic in the length of a queue, and an add's is amortized constant. A queue that has been full allocates no more. These are tested with Ints, by counting work and not time (tests/cost.tests and test/cost.sh). The times and the peak memory in the table above are only measured.
+- **Other types of value,** such as records, arrays and Decimals. test/importer.sh tries some from a project of its own, and runs the example above.
+- **The wording of a refusal.**
+
+tests/scan.tests also compares the whole package with a separate model, and test/full_day.stet checks the worst case at its real size.
+
+A negative retention is checked for at run time, and panics.
