@@ -28,6 +28,9 @@ import local/extremes { Tracker }
 data Version { major: Int, name: Text }
 Version is Ordered
 
+data Tree { label: Int, children: List<Tree> }
+Tree is Ordered
+
 type Usd = Decimal(2)
 
 fn check_pair<Value: Ordered + Copy + Owned>(lower: Value, higher: Value) {
@@ -50,6 +53,9 @@ fn main() {
   check_pair([1.5, 2.5], [1.5, 3.5])
   check_pair(List.filled(1, 1.5), List.filled(2, 1.5))
   check_pair(Version { major: 2, name: "birch" }, Version { major: 10, name: "ash" })
+  check_pair([[1.5; 4]; 4], [[2.5; 4]; 4])
+  leaf = Tree { label: 1, children: [] }
+  check_pair(leaf, Tree { label: 1, children: [leaf] })
 }
 END
 stet prove --thorough
