@@ -14,14 +14,24 @@ readme_block() {
   awk -v start="\`\`\`$1" '/^```/ { inside = ($0 == start); next } inside' "$package/README.md"
 }
 
+# The programs below have no claims, so their releases must have none to prove. Any that the package
+# left to them, as a `proved require` does, would stop each user whose type it can't be proved for.
+release() {
+  stet release > released.txt 2>&1 || { cat released.txt >&2; exit 1; }
+  if grep -E '[0-9]+ claims?' released.txt >&2; then
+    echo "the package leaves claims for its users to prove" >&2
+    exit 1
+  fi
+}
+
 # The README's example prints what the README says.
 readme_block stet > src/main.stet
 readme_block text > expected.txt
-stet run > printed.txt
+release
+out/main > printed.txt
 diff expected.txt printed.txt
 
-# A user's release proves the queue's claims for its own types, so a proof that only works for the
-# types in proved.stet would stop that release.
+# A user can track any ordered type, and not just those in proved.stet.
 cat > src/main.stet <<'END'
 import local/extremes { Tracker }
 
@@ -58,5 +68,5 @@ fn main() {
   check_pair(leaf, Tree { label: 1, children: [leaf] })
 }
 END
-stet prove --thorough
-stet run
+release
+out/main
