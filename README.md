@@ -76,11 +76,11 @@ A queue keeps the memory of its largest size, and reuses it.
 - No method changes `retention` or moves `horizon` back, and the other proofs count every reading that was ever accepted. That also binds any method that's added later.
 - Every call on a tracker ends, and none panics.
 
-The proofs are checked for values of Int, F64, Text, `List<Int>` and `(Int, F64)` (proved.stet). For other types, your release only proves what it takes to rule out a panic, and what your own claims rely on. The proofs assume that memory doesn't run out, and say nothing about cost. rules.stet defines their terms, such as the scan.
+The proofs are checked for values of Int, F64, Text, `List<Int>` and `(Int, F64)` (proved.stet). Your release proves none of them again for your own types, unless your own claims rely on them. The proofs assume that memory doesn't run out, and say nothing about cost. rules.stet defines their terms, such as the scan.
 
 ## What's only tested
 - **Cost.** A query's work is logarithmic in the length of a queue, and an add's is amortized constant. A queue that has been full allocates no more. These are tested with Ints, by counting work and not time (tests/cost.tests and test/cost.sh). The times and the peak memory in the table above are only measured.
-- **Other types of value,** such as records, arrays and Decimals. test/importer.sh tries some from a project of its own, and runs the example above.
+- **Other types of value,** such as records, arrays, trees and Decimals. test/importer.sh releases and runs a program that tracks some, and the example above. It checks that neither release has a claim to prove.
 - **The wording of a refusal.**
 
 tests/scan.tests also compares the whole package with a separate model, and test/full_day.stet checks the worst case at its real size.

@@ -33,6 +33,9 @@ pub type Tracker<Value: Ordered + Copy + Owned, Payload: Copy + Owned = ()> {
   claim identical(@highs.readings.items(), contenders(:high, @feed, @horizon))
   claim identical(@lows.readings.items(), contenders(:low, @feed, @horizon))
 
+  // Each queue is sorted by time and by value, so it can be searched, and trimmed from either end.
+  claim @highs.is_monotonic() and @lows.is_monotonic()
+
   // The other fields agree with the feed, so an accepted reading belongs at the back of each queue.
   claim is_valid_feed(@feed) and @newest == @feed.last()?.at
   claim @highs.side == :high and @lows.side == :low

@@ -3,8 +3,8 @@
 import ./readings { Reading, Side }
 import ./rules { contenders, is_valid_feed, outranks, scan, those_outranking, those_since }
 
-// A user's release proves some claims again for its own types. The prover finds these laws of order
-// by itself for a number or a text, but for a list they have to be cited.
+// The prover finds these laws of order by itself for a number or a text, but for a list they have
+// to be cited.
 pub proof fn order_laws<Value: Ordered>(side: Side, first: Value, second: Value, third: Value) {
   require first == first, second == second, third == third
   claim if outranks(side, first, second) and outranks(side, second, third) {

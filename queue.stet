@@ -2,6 +2,9 @@
 //
 // Each reading beats all those behind it, so the extreme since any time is the first reading from
 // that time on.
+//
+// The claims here begin with an `if`, and not a `proved require`. Every user's release would have
+// to prove one of those again for its own type of value, and for some types it can't.
 
 import ./lemmas
 import ./readings { Reading, Side }
@@ -11,12 +14,15 @@ pub type Queue<Value: Ordered + Copy + Owned, Payload: Copy + Owned> {
   pub readonly side: Side,
   pub readonly readings: Deque<Reading<Value, Payload>>,
 }
-  claim is_valid_feed(@readings.items())
-  claim every later in 0..@readings.size {
+
+// The readings are in order of time, and each beats all those behind it.
+pub spec fn Queue.is_monotonic(self) -> Bool {
+  is_valid_feed(@readings.items()) and every later in 0..@readings.size {
     every earlier in 0..later {
       outranks(@side, @readings.items()[earlier].value, @readings.items()[later].value)
     }
   }
+}
 
 pub fn Queue.new(side: Side) -> Queue<Value, Payload> { Queue { side, readings: Deque() } }
 
@@ -25,11 +31,15 @@ pub fn Queue.new(side: Side) -> Queue<Value, Payload> { Queue { side, readings: 
 pub fn Queue.push(edit self, take reading: Reading<Value, Payload>) -> Duration? {
   spec before = old @readings.items()
   spec survivors = those_outranking(old @side, before, (old reading).value)
+  spec belongs_at_back = (old self).is_monotonic()
+    and (old reading).value == (old reading).value
+    and every kept in before { kept.at <= (old reading).at }
 
-  proved require reading.value == reading.value
-  proved require every kept in @readings.items() { kept.at <= reading.at }
-  claim identical(@readings.items(), survivors + [old reading])
-  claim result == survivors.last().map(last => (old reading).at - last.at)
+  claim if belongs_at_back {
+    identical(@readings.items(), survivors + [old reading])
+      and result == survivors.last().map(last => (old reading).at - last.at)
+      and @is_monotonic()
+  }
 
   while @readings.last() is some(last) and not @side.beats(last.value, reading.value) {
     invariant @readings.size <= before.size
@@ -44,12 +54,15 @@ pub fn Queue.push(edit self, take reading: Reading<Value, Payload>) -> Duration?
   }
 
   // The last one left beats the new reading, so all those ahead of it do too.
-  prove every i in 0..@readings.size { outranks(@side, before[i].value, reading.value) } by {
-    // Citing the law spares a search for it in each type that a user tracks.
-    lemmas.order_laws(@side, before[i].value, before[@readings.size - 1].value, reading.value)
+  proof if belongs_at_back {
+    prove every i in 0..@readings.size { outranks(@side, before[i].value, reading.value) } by {
+      // Citing the law spares a search for it in each type of value.
+      lemmas.order_laws(@side, before[i].value, before[@readings.size - 1].value, reading.value)
+    }
+
+    prove identical(@readings.items(), survivors)
   }
 
-  prove identical(@readings.items(), survivors)
   since_beaten = @readings.last().map(last => reading.at - last.at)
   @readings.push_back(reading)
   since_beaten
@@ -58,7 +71,9 @@ pub fn Queue.push(edit self, take reading: Reading<Value, Payload>) -> Duration?
 pub fn Queue.discard_before(edit self, horizon: Moment) {
   spec before = old @readings.items()
 
-  claim identical(@readings.items(), those_since(before, horizon))
+  claim if (old self).is_monotonic() {
+    identical(@readings.items(), those_since(before, horizon)) and @is_monotonic()
+  }
 
   while @readings.first() is some(first) and first.at < horizon {
     invariant @readings.size <= before.size
@@ -71,7 +86,9 @@ pub fn Queue.discard_before(edit self, horizon: Moment) {
 }
 
 pub fn Queue.extreme_since(self, since: Moment) -> read Reading<Value, Payload>? {
-  claim identical(result, those_since(@readings.items(), since).first())
+  claim if @is_monotonic() {
+    identical(result, those_since(@readings.items(), since).first())
+  }
 
   @readings.get(@readings.size.partition_point(i => @readings[i].at < since))
 }
