@@ -4,6 +4,7 @@
 - **May readings arrive out of order?** We refuse one that's older than the last reading. What last beat it may have been discarded by then, so it couldn't be told how long ago that was.
 - **What about a timestamp that's wrongly far in the future?** The package has no clock to check it against, so it's believed: everything before it expires, and correctly dated readings are refused from then on. Callers have to check timestamps that they don't trust.
 - **Does an extreme "expire" when it leaves the retention period, or the window that was asked about?** We take it to be the retention period, as in the spec's rule for discarding.
+- **Should a reading be discarded if an earlier one with the same time beats it?** The spec says both. It can never be an extreme, since no window has it without the other, but it hasn't expired and no later one beats it. We keep it. No answer depends on this, but coarse timestamps cost more memory than they need to, and a clock that's stuck lets a queue grow without limit.
 
 ## Rules that must always hold
 1. Within the retention period, a high or a low is the one that a scan of every reading would find, with its payload. A tie goes to the newest.

@@ -1,6 +1,6 @@
 # extremes
 
-A Stet package that answers the highest and lowest value since any recent moment, and says when each will expire. One tracker serves the last minute, hour and day from one pair of monotonic queues, and discards each reading as soon as it can never again be an extreme.
+A Stet package that answers the highest and lowest value since any recent moment, and says when each will expire. One tracker serves the last minute, hour and day from one pair of monotonic queues, and discards each reading as soon as it expires or a later one equals or beats it.
 
 ## Using it
 Add this folder to your project with `stet add DIR local/extremes`.
@@ -51,7 +51,8 @@ demo/main.stet is a small dashboard. Build and run it with `stet build demo/main
 
 - **The present** is the latest time that `add` or `advance` has accepted. The retention period starts `retention` before it, and includes both ends.
 - **`expires_after`** is the last moment at which an extreme is in the retention period. It leaves a shorter window after `at + window`.
-- **`add` fails** with `:out_of_order` for a reading that's older than the last one, `:expired` for one from before the retention period, and `:not_comparable` for a value that is or holds a NaN. Readings may share a time, and may lag behind `advance`.
+- **`add` fails** with `:out_of_order` for a reading that's older than the last one, `:expired` for one from before the retention period, and `:not_comparable` for a value that is or holds a NaN. Readings may lag behind `advance`.
+- **Readings may share a time.** The one that's added last counts as the later. So a falling run with one timestamp is kept whole, though only its first reading can be a high.
 - **Times are believed.** One that's far in the future expires everything else, and correctly dated readings are then refused. Check a time that you don't trust before you add it.
 
 ## Cost

@@ -14,7 +14,8 @@ const earliest_moment = Moment.epoch() - Duration.from_seconds(Int.max_value())
 
 pub type Retention = Duration where it >= 0s
 
-// Keeps just the readings that could still be a high or a low. Leave out Payload if there is none.
+// Keeps each reading until it expires or a later one equals or beats it. Leave out Payload if there
+// is none.
 //
 // It reads no clock. Its present is the latest time that `add` or `advance` has accepted.
 pub type Tracker<Value: Ordered + Copy + Owned, Payload: Copy + Owned = ()> {

@@ -40,6 +40,15 @@ test "a tie goes to the reading that was added last, even at the same time" {
   expect tracker.low_since(second(0)).found()?.payload == "newer"
 }
 
+test "a reading is kept if only an earlier one at the same time beats it" {
+  var tracker = Tracker<Int>.new(0s)
+  for value in [9, 8, 7] { tracker.add(second(1), value, ()) }
+  expect tracker.high_since(second(1)).found()?.value == 9
+
+  // All three are among the highs, though no query can return the 8 or the 7 as one.
+  expect tracker.entry_count() == 3 + 1
+}
+
 test "a reading that's out of order is refused, and changes nothing" {
   var tracker = five_readings()
   expect tracker.add(second(140) - 1us, 99, "late") fails :out_of_order

@@ -28,8 +28,7 @@ pub spec fn those_outranking<Value: Ordered + Copy, Payload: Copy>(
   feed.filter(reading => outranks(side, reading.value, value))
 }
 
-// The readings that could still be an extreme: they haven't expired, and no later one equals or
-// beats them.
+// The readings that have to be kept: they haven't expired, and no later one equals or beats them.
 pub spec fn contenders<Value: Ordered + Copy, Payload: Copy>(
   side: Side,
   feed: [Reading<Value, Payload>],
