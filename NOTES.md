@@ -5,6 +5,7 @@
 - **What about a timestamp that's wrongly far in the future?** The package has no clock to check it against, so it's believed: everything before it expires, and correctly dated readings are refused from then on. Callers have to check timestamps that they don't trust.
 - **Does an extreme "expire" when it leaves the retention period, or the window that was asked about?** We take it to be the retention period, as in the spec's rule for discarding.
 - **Should a reading be discarded if an earlier one with the same time beats it?** The spec says both. It can never be an extreme, since no window has it without the other, but it hasn't expired and no later one beats it. We keep it. No answer depends on this, but coarse timestamps cost more memory than they need to, and a clock that's stuck lets a queue grow without limit.
+- **What should an arrival learn if only expired readings beat it?** We say none, as we do if nothing ever beat it, since those readings have been discarded. So a reading that lags a whole retention period behind `advance` gets none even if it was beaten a second earlier. The alternative is to mark such an arrival incomplete, as we do a query.
 
 ## Rules that must always hold
 1. Within the retention period, a high or a low is the one that a scan of every reading would find, with its payload. A tie goes to the newest.

@@ -51,6 +51,7 @@ demo/main.stet is a small dashboard. Build and run it with `stet build demo/main
 
 - **The present** is the latest time that `add` or `advance` has accepted. The retention period starts `retention` before it, and includes both ends.
 - **`expires_after`** is the last moment at which an extreme is in the retention period. It leaves a shorter window after `at + window`.
+- **An arrival looks back as far as `horizon`.** So none means a record for `at - horizon`, which is less than `retention` if the reading lags behind `advance`.
 - **`add` fails** with `:out_of_order` for a reading that's older than the last one, `:expired` for one from before the retention period, and `:not_comparable` for a value that is or holds a NaN. Readings may lag behind `advance`.
 - **Readings may share a time.** The one that's added last counts as the later. So a falling run with one timestamp is kept whole, though only its first reading can be a high.
 - **Times are believed.** One that's far in the future expires everything else, and correctly dated readings are then refused. Check a time that you don't trust before you add it.

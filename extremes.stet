@@ -69,7 +69,8 @@ pub type Answer<Value, Payload = ()> =
   | incomplete(Extreme<Value, Payload>?)
 
 // How long it had been since anything beat a new reading. An equal value doesn't beat it. A field
-// is none if nothing in the retention period did, so the reading is that period's high or low.
+// is none if nothing in the retention period did, so the reading is that period's high or low. That
+// only makes it a record since `horizon`, and a lagging reading may be very close to that.
 pub data Arrival { since_higher: Duration?, since_lower: Duration? }
 
 // Why a reading wasn't added.

@@ -208,3 +208,12 @@ test "an arrival isn't beaten by a reading that has expired" {
   expect tracker.add(second(160), 8, "f").since_higher == 60s
   expect tracker.add(second(160) + 1us, 8, "g").since_higher is none
 }
+
+test "a lagging arrival looks back only as far as the horizon" {
+  var tracker = Tracker<Int>.new(60s)
+  tracker.add(second(100), 9, ())
+  var advanced = copy tracker
+  advanced.advance(second(161))
+  expect tracker.add(second(101), 1, ()).since_higher == 1s
+  expect advanced.add(second(101), 1, ()).since_higher is none
+}

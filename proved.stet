@@ -48,9 +48,8 @@ fn ask<Value: Ordered + Copy + Owned, Payload: Copy + Owned>(
   }
 }
 
-// A reading is never announced as a record for longer than it is, as in "the warmest in an hour"
-// when it was warmer ten minutes ago. This uses none of the terms in rules.stet, in case one is
-// wrong.
+// An arrival never overlooks an unexpired reading that beat it, as in "the warmest in an hour" when
+// it was warmer ten minutes ago. This uses none of the terms in rules.stet, in case one is wrong.
 fn announce<Value: Ordered + Copy + Owned, Payload: Copy + Owned>(
   edit tracker: Tracker<Value, Payload>,
   at: Moment,
