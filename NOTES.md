@@ -1,9 +1,9 @@
 # Notes
 
 ## Open questions
-- **May readings arrive out of order?** We refuse one that's older than the last reading. What last beat it may have been discarded by then, so it couldn't be told how long ago that was.
-- **What about a timestamp that's wrongly far in the future?** The package has no clock to check it against, so it's believed: everything before it expires, and correctly dated readings are refused from then on. Callers have to check timestamps that they don't trust.
-- **Does an extreme "expire" when it leaves the retention period, or the window that was asked about?** We take it to be the retention period, as in the spec's rule for discarding.
+- **May readings arrive out of order?** We refuse one that's older than the last reading. What last beat it may have been discarded by then, so it couldn't be told how long ago that was. The cost is that a late peak is missing from answers that are marked complete. The alternative is to insert it, which isn't constant time, and say that its arrival is unknown.
+- **What about a timestamp that's wrongly in the future?** The package has no clock, and can't tell one from a quiet spell, so it's believed. Correctly dated readings are refused until they catch up, and if it's far ahead, everything before it expires. Callers have to check timestamps that they don't trust. The alternative is to refuse a reading from after the last `advance`, which every caller would then have to call first.
+- **Does an extreme "expire" when it leaves the retention period, or the window that was asked about?** We take it to be the retention period, as in the spec's rule for discarding. So the last minute's high can say that it expires in 23 hours. The alternative is for a query to take a window's length, and say when the extreme leaves that.
 - **Should a reading be discarded if an earlier one with the same time beats it?** The spec says both. It can never be an extreme, since no window has it without the other, but it hasn't expired and no later one beats it. We keep it. No answer depends on this, but coarse timestamps cost more memory than they need to, and a clock that's stuck lets a queue grow without limit.
 - **What should an arrival learn if only expired readings beat it?** We say none, as we do if nothing ever beat it, since those readings have been discarded. So a reading that lags a whole retention period behind `advance` gets none even if it was beaten a second earlier. The alternative is to mark such an arrival incomplete, as we do a query.
 

@@ -13,11 +13,28 @@ fn main() {
 
   // Values can be of any ordered type. With no payload, write Tracker<F64> and pass ().
   var temperatures = Tracker<F64, Text>.new(24h)
-  temperatures.add(now - 3h, 31.5, "roof")
-  temperatures.add(now - 20m, 18.0, "cellar")
+  for (at, degrees, place) in [
+    (now - 3h, 31.5, "roof"),
+    (now + 48h, 20.0, "attic"),
+    (now - 20m, 18.0, "cellar"),
+    (now - 25m, 19.0, "shed"),
+    (now - 10s, 24.5, "porch"),
+  ] {
+    // The tracker believes any time, and would refuse every reading from before this one.
+    if at > now {
+      Console.print("Skipped the {place}: its clock is ahead")
+      continue
+    }
 
-  arrival = temperatures.add(now - 10s, 24.5, "porch")
-  if arrival.since_higher is some(gap) { Console.print("The warmest in {gap / 1m} minutes") }
+    arrival = temperatures.add(at, degrees, place) catch refusal {
+      Console.print("Skipped the {place}: {refusal}")
+      continue
+    }
+
+    if arrival.since_higher is some(gap) {
+      Console.print("The {place} is the warmest in {gap / 1m} minutes")
+    }
+  }
 
   // The tracker reads no clock, so tell it that time has passed.
   temperatures.advance(now)
@@ -31,7 +48,10 @@ fn main() {
 }
 ```
 ```text
-The warmest in 179 minutes
+Skipped the attic: its clock is ahead
+The cellar is the warmest in 160 minutes
+Skipped the shed: the reading is older than the one before it
+The porch is the warmest in 179 minutes
 24.5 on the porch
 31.5 on the roof
 That's too long ago to be sure
@@ -54,7 +74,8 @@ demo/main.stet is a small dashboard. Build and run it with `stet build demo/main
 - **An arrival looks back as far as `horizon`.** So none means a record for `at - horizon`, which is less than `retention` if the reading lags behind `advance`.
 - **`add` fails** with `:out_of_order` for a reading that's older than the last one, `:expired` for one from before the retention period, and `:not_comparable` for a value that is or holds a NaN. Readings may lag behind `advance`.
 - **Readings may share a time.** The one that's added last counts as the later. So a falling run with one timestamp is kept whole, though only its first reading can be a high.
-- **Times are believed.** One that's far in the future expires everything else, and correctly dated readings are then refused. Check a time that you don't trust before you add it.
+- **Times are believed.** After a reading that's dated in the future, correctly dated ones are refused until they catch up. If it's ahead by more than the retention period, everything else expires too, and only a new tracker recovers. Check a time that you don't trust, as the example does.
+- **Answers cover the readings that were accepted.** One can be complete and still miss a peak that was refused, so don't ignore a refusal.
 
 ## Cost
 An add takes amortized constant time, and a query is a binary search. bench/main.stet retains a day of Ints at 100 readings a second:

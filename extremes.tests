@@ -56,6 +56,21 @@ test "a reading that's out of order is refused, and changes nothing" {
   expect tracker.newest == second(140)
 }
 
+test "a reading that's dated a little ahead shuts out others until its time" {
+  var tracker = five_readings()
+  tracker.add(second(150), 4, "ahead")
+  expect tracker.add(second(141), 99, "peak") fails :out_of_order
+  expect tracker.high_since(second(141)).found()?.payload == "ahead"
+  tracker.add(second(150), 6, "caught up")
+}
+
+test "a reading that's dated far ahead expires the rest, and answers say so" {
+  var tracker = five_readings()
+  tracker.add(second(141_000), 4, "ahead")
+  expect tracker.add(second(142), 99, "peak") fails :out_of_order
+  expect tracker.high_since(second(100)) is :incomplete(some(high)) and high.payload == "ahead"
+}
+
 test "a NaN is refused, but an infinity isn't" {
   var tracker = Tracker<F64>.new(60s)
   tracker.add(second(1), F64.infinity(), ())
