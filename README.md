@@ -90,14 +90,14 @@ A queue keeps the memory of its largest size, and reuses it.
 ## What's proved
 - Within the retention period, an answer is what a scan of every accepted reading finds, with its payload, and a tie goes to the newest.
 - An answer never shows a reading that wasn't added, has expired, is from before the window or is tied by a newer one.
-- An answer is marked incomplete exactly when the query reaches back past the retention period. A complete one never misses a higher or lower reading.
+- An answer is marked incomplete exactly when the query reaches back past the retention period. A complete one never misses a higher or lower reading that was accepted.
 - Each queue keeps a reading until it expires or a later one equals or beats it, and no longer.
 - If nothing else arrives, an extreme stays the answer to its query up to `expires_after`, and is gone after that.
 - An arrival learns the time since the latest unexpired reading that beat it, or that there is none. That time is never negative, and never reaches back past a reading that beat it.
 - A reading is refused in just the three cases above, and a refusal changes nothing. Its reason is the first that applies of `:not_comparable`, `:out_of_order` and `:expired`.
 - `entry_count` is the total of the readings that the two queues have to keep.
-- No method changes `retention` or moves `horizon` back, and the other proofs count every reading that was ever accepted. That also binds any method that's added later.
-- Every call on a tracker ends, and none panics.
+- No method changes `retention` or moves `horizon` back, and the other proofs count every reading that was ever accepted. That also binds any `edit self` method that's added later, but not a plain function, or a method that returns a new tracker.
+- Every call on a tracker ends, and none panics. A method that's added later is only proved to end once proved.stet calls it.
 
 The proofs are checked for values of Int, F64, Text, `List<Int>` and `(Int, F64)` (proved.stet). Your release proves none of them again for your own types, unless your own claims rely on them. The proofs assume that memory doesn't run out, and say nothing about cost. rules.stet defines their terms, such as the scan.
 

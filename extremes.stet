@@ -43,8 +43,8 @@ pub type Tracker<Value: Ordered + Copy + Owned, Payload: Copy + Owned = ()> {
   claim every kept in @highs.readings.items() { @newest is some(newest) and kept.at <= newest }
   claim every kept in @lows.readings.items() { @newest is some(newest) and kept.at <= newest }
 
-  // The other claims are only as good as the feed and the retention period, so no method that's
-  // added later may forget a reading, bring back one that expired, or move an `expires_after`.
+  // The other claims are only as good as the feed and the retention period, so no `edit self`
+  // method may forget a reading, bring back one that expired, or move an `expires_after`.
   claim every method {
     @feed.size >= (old @feed).size
       and identical(@feed[..(old @feed).size], old @feed)
