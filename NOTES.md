@@ -1,23 +1,32 @@
 # Notes
 
 ## Open questions
-- **May readings arrive out of order?** We refuse one that's older than the last reading. What last beat it may have been discarded by then, so it couldn't be told how long ago that was. The cost is that a late peak is missing from answers that are marked complete. The alternative is to insert it, which isn't constant time, and say that its arrival is unknown.
-- **What about a timestamp that's wrongly in the future?** The package has no clock, and can't tell one from a quiet spell, so it's believed. Correctly dated readings are refused until they catch up, and if it's far ahead, everything before it expires. Callers have to check timestamps that they don't trust. The alternative is to refuse a reading from after the last `advance`, which every caller would then have to call first.
-- **Does an extreme "expire" when it leaves the retention period, or the window that was asked about?** We take it to be the retention period, as in the spec's rule for discarding. So the last minute's high can say that it expires in 23 hours. The alternative is for a query to take a window's length, and say when the extreme leaves that.
-- **Should a reading be discarded if an earlier one with the same time beats it?** The spec says both. It can never be an extreme, since no window has it without the other, but it hasn't expired and no later one beats it. We keep it. No answer depends on this, but coarse timestamps cost more memory than they need to, and a clock that's stuck lets a queue grow without limit.
-- **What should an arrival learn if only expired readings beat it?** We say none, as we do if nothing ever beat it, since those readings have been discarded. So a reading that lags a whole retention period behind `advance` gets none even if it was beaten a second earlier. The alternative is to mark such an arrival incomplete, as we do a query.
+None.
 
 ## Rules that must always hold
+"Newest", "latest" and "later" go by date. Only among readings of one date is the last one added the later. A reading is late if it's dated before the newest accepted reading.
+
 1. Within the retention period, a high or a low is the one that a scan of every reading would find, with its payload. A tie goes to the newest.
 2. An answer is marked incomplete exactly when the query reaches back past the retention period.
 3. A reading is kept until it expires or a later one equals or beats it, and no longer.
 4. An extreme expires when its answer said that it would.
-5. An arrival learns the time since the latest unexpired reading that beat it, or that there is none.
-6. A refused reading changes nothing. If several reasons to refuse it apply, `:not_comparable` comes first, then `:out_of_order`, then `:expired`.
-7. A tracker's retention never changes, and its horizon never moves back.
-8. A query takes time that's logarithmic in the length of a queue, and an add takes amortized constant time.
+5. On each side, an arrival learns that it's already beaten, if a later-dated reading strictly beats it. Otherwise it learns the gap back from its own date to the latest unexpired reading that strictly beats it, or that it's a record.
+6. A reading is never called a record when an unexpired reading of any date beats it. Its gap is never negative, and never reaches back past a reading that beat it.
+7. A reading is out of order only if it's earlier than the newest accepted reading by more than the allowance. Telling the tracker the time uses none of the allowance.
+8. A refused reading changes nothing. If several reasons to refuse it apply, `:not_comparable` comes first, then `:out_of_order`, then `:expired`.
+9. The order of arrival makes no difference. The answers and the kept entries are those of a tracker with no allowance that was given the accepted readings sorted by date (those of one date in their order of arrival), and then told the same present.
+10. A tracker's retention and allowance never change, and its horizon never moves back. A late reading moves neither the present nor `newest`.
+11. A query takes time that's logarithmic in the length of a queue, and an add takes amortized constant time. A late reading may also take time for each kept entry that's dated after it, but not for the whole queue.
+12. A program from before there were allowances still compiles, and gets the same answers. So `Arrival` can't gain a field, which would break a pattern that takes one apart.
 
 ## Other rules
+The owner has decided these four:
+- A time in the future is believed, and the caller checks it.
+- An extreme expires when it leaves the retention period, whichever window was asked about.
+- A reading that's beaten only by an earlier one of the same date is kept.
+- An arrival that only expired readings beat is a record since the start of the retention period.
+
+The rest are ours:
 - A query from before the retention period is incomplete even if no reading has expired yet. A tracker that has never been given a time answers `:complete(none)` to every query.
 - The floats 0.0 and -0.0 tie, and infinities are ordinary values.
 - `expires_after` stops at the last Moment that there is.
