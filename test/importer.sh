@@ -70,3 +70,33 @@ fn main() {
 END
 release
 out/main
+
+# A program from before there were allowances still compiles, and prints the same. A new field in
+# Arrival would break its pattern, and a new refusal its match.
+cat > src/main.stet <<'END'
+import local/extremes { Arrival, Tracker }
+
+fn main() {
+  var trackers = [1m].map(Tracker<Int>.new)
+  for (second, value) in [(100, 10), (103, 12), (101, 50)] {
+    arrival = trackers[0].add(Moment.from_seconds(second), value, ()) catch refusal {
+      match refusal {
+        :out_of_order => Console.print("{refusal}")
+        :not_comparable | :expired => panic("it's only late")
+      }
+
+      continue
+    }
+
+    Arrival { since_higher, since_lower } = arrival
+    Console.print("{since_higher is none} {since_lower is none} {arrival}")
+  }
+}
+END
+release
+out/main > printed.txt
+diff - printed.txt <<'END'
+true true Arrival { since_higher: none, since_lower: none }
+true false Arrival { since_higher: none, since_lower: some(3s) }
+the reading is older than the one before it
+END
