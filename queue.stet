@@ -7,12 +7,14 @@
 // to prove one of those again for its own type of value, and for some types it can't.
 
 import ./lemmas
-import ./readings { Reading, Side }
+import ./readings { Reading, Side, Standing }
 import ./rules { is_valid_feed, outranks, those_outranking, those_since }
 
 pub type Queue<Value: Ordered + Copy + Owned, Payload: Copy + Owned> {
   pub readonly side: Side,
   pub readonly readings: Deque<Reading<Value, Payload>>,
+  // It's empty except during `insert`, and is only a field so that its memory is reused.
+  set_aside: Deque<Reading<Value, Payload>> = Deque(),
 }
 
 // The readings are in order of time, and each beats all those behind it.
@@ -25,6 +27,33 @@ pub spec fn Queue.is_monotonic(self) -> Bool {
 }
 
 pub fn Queue.new(side: Side) -> Queue<Value, Payload> { Queue { side, readings: Deque() } }
+
+// Adds a reading after all those of its date or earlier, and discards any of them that it equals or
+// beats. It isn't kept if a later-dated one equals or beats it.
+//
+// The later-dated ones are set aside meanwhile, so each moves twice however many are discarded.
+pub fn Queue.insert(edit self, take reading: Reading<Value, Payload>) -> Standing {
+  while @readings.last() is some(last) and last.at > reading.at {
+    decreases @readings.size
+
+    if @readings.pop_back() is some(later) { @set_aside.push_front(later) }
+  }
+
+  // The first of the later-dated ones beats the rest, so it's the only one to compare with.
+  is_beaten = @set_aside.first() is some(next) and @side.beats(next.value, reading.value)
+  is_matched = @set_aside.first() is some(next) and not @side.beats(reading.value, next.value)
+  since_beaten = @push(reading)
+  if is_matched { @readings.pop_back() }
+
+  while @set_aside.pop_front() is some(later) {
+    decreases @set_aside.size
+
+    @readings.push_back(later)
+  }
+
+  if is_beaten { return :already_beaten }
+  if since_beaten is some(gap) { :gap(gap) } else { :record }
+}
 
 // Adds the newest reading, and discards those that it equals or beats. Returns the time since
 // the latest one that beats it.

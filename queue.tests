@@ -26,3 +26,22 @@ test "the extreme since a time counts a reading at that very time" {
 
   expect queue.extreme_since(Moment.from_seconds(5) + 1us) is none
 }
+
+// Inserts a reading among highs of 90, 70, 50 and 30, which are a second apart from the epoch on.
+fn after_inserting(ms: Int, value: Int) -> (Standing, List<Int>) {
+  var queue = queue_of(:high, [90, 70, 50, 30])
+  standing = queue.insert(Reading { at: Moment.from_ms(ms), value, payload: () })
+  (standing, queue.readings.map(reading => reading.value))
+}
+
+test after_inserting {
+  3500, 40 => (:gap(1.5s), [90, 70, 50, 40])
+  1500, 60 => (:gap(0.5s), [90, 70, 60, 50, 30])
+  1000, 60 => (:gap(0s), [90, 70, 60, 50, 30])
+  2500, 70 => (:gap(2.5s), [90, 70, 30])
+  2500, 99 => (:record, [99, 30])
+  -500, 99 => (:record, [99, 90, 70, 50, 30])
+  1500, 50 => (:gap(0.5s), [90, 70, 50, 30])  // It's equaled, which isn't beaten.
+  -500, 90 => (:record, [90, 70, 50, 30])
+  1500, 49 => (:already_beaten, [90, 70, 50, 30])
+}
