@@ -6,24 +6,27 @@ must not panic
 
 import ./lemmas
 import ./queue { Queue }
-import ./readings { Reading, Side }
+import ./readings { Reading, Side, Standing }
 import ./rules { contenders, is_valid_feed, scan, time_since_beaten }
 
 // Arithmetic on times stops at the end of their range.
 const earliest_moment = Moment.epoch() - Duration.from_seconds(Int.max_value())
 
 pub type Retention = Duration where it >= 0s
+pub type Allowance = Duration where it >= 0s
 
 // Keeps each reading until it expires or a later one equals or beats it. Leave out Payload if there
-// is none.
+// is none. "Later" and "newest" go by date, and then by the order of arrival.
 //
 // It reads no clock. Its present is the latest time that `add` or `advance` has accepted.
 pub type Tracker<Value: Ordered + Copy + Owned, Payload: Copy + Owned = ()> {
   pub readonly retention: Retention,
+  // How much earlier than `newest` a reading may be dated.
+  pub readonly allowance: Allowance,
   // The first moment of the retention period, which is `retention` before the present. Readings
   // from before it have expired. In a new tracker, it's the earliest Moment that there is.
   pub readonly horizon: Moment,
-  // The time of the last reading that was accepted.
+  // The latest date of any reading that was accepted.
   pub readonly newest: Moment?,
   highs: Queue<Value, Payload>,
   lows: Queue<Value, Payload>,
@@ -70,14 +73,15 @@ pub type Answer<Value, Payload = ()> =
 
 // How long it had been since anything beat a new reading. An equal value doesn't beat it. A field
 // is none if nothing in the retention period did, so the reading is that period's high or low. That
-// only makes it a record since `horizon`, and a lagging reading may be very close to that.
+// only makes it a record since `horizon`, and a lagging reading may be very close to that. A field
+// is 0s if a later-dated reading already beats it.
 pub data Arrival { since_higher: Duration?, since_lower: Duration? }
 
 // Why a reading wasn't added.
 pub type Refusal =
   // The value is or holds a NaN. No reading beats it, so it would discard every real extreme.
   | not_comparable
-  // It's older than the newest reading, which may have discarded the last one that beat it.
+  // It's earlier than the newest reading by more than the allowance.
   | out_of_order
   // It's from before the retention period, so no query could return it.
   | expired
@@ -92,12 +96,14 @@ Refusal is Shown {
   }
 }
 
-pub fn Tracker.new(retention: Retention) -> Tracker<Value, Payload> {
+// With no allowance, readings have to be added in order of date.
+pub fn Tracker.new(retention: Retention, allowance: Allowance = 0s) -> Tracker<Value, Payload> {
   claim result.feed.is_empty() and result.retention == retention
   claim every moment: Moment { result.horizon <= moment }
 
   Tracker {
     retention,
+    allowance,
     horizon: earliest_moment,
     newest: none,
     highs: Queue.new(:high),
@@ -105,9 +111,10 @@ pub fn Tracker.new(retention: Retention) -> Tracker<Value, Payload> {
   }
 }
 
-// Adds a reading, in amortized constant time. Readings may share a time, and then the one that's
-// added last is the newest. A time far in the future expires everything else, and readings from
-// before it are then refused, so check a time that you don't trust.
+// Adds a reading, in amortized constant time. A late one also takes time for each kept entry that's
+// dated after it. Readings may share a time, and then the one that's added last is the newest. A
+// time far in the future expires everything else, and readings from before it are then refused, so
+// check a time that you don't trust.
 pub fn Tracker.add(
   edit self,
   at: Moment,
@@ -154,13 +161,27 @@ pub fn Tracker.add(
   proof lemmas.last_to_outrank_is_a_contender(:high, @feed, @horizon, reading.value)
   proof lemmas.last_to_outrank_is_a_contender(:low, @feed, @horizon, reading.value)
   @feed = proof_only(@feed + [reading])
+  if @newest is some(newest) and at < newest {
+    return Arrival {
+      since_higher: gap_of(@highs.insert(reading)),
+      since_lower: gap_of(@lows.insert(reading)),
+    }
+  }
+
   @newest = at
   Arrival { since_higher: @highs.push(reading), since_lower: @lows.push(reading) }
 }
 
+// Callers take none to mean a record, so a reading that's already beaten has to have a gap.
+table gap_of(standing: Standing) -> Duration? {
+  :already_beaten => 0s
+  :gap(gap)       => gap
+  :record         => none
+}
+
 fn Tracker.refusal(self, at: Moment, value: Value) -> Refusal? {
   if value != value { return :not_comparable }
-  if @newest is some(newest) and at < newest { return :out_of_order }
+  if @newest is some(newest) and newest - at > @allowance { return :out_of_order }
   if at < @horizon { return :expired }
   none
 }

@@ -177,8 +177,8 @@ test "a retention of zero keeps only the present moment" {
   expect tracker.high_since(second(1)) is :incomplete(some(high)) and high.value == 5
 }
 
-fn can_retain(retention: Duration) -> Bool {
-  tasks.isolated(() => { _ = Tracker<Int>.new(retention) }) catch tasks.StopReport(_) {
+fn can_make(retention: Duration, allowance: Duration = 0s) -> Bool {
+  tasks.isolated(() => { _ = Tracker<Int>.new(retention, allowance) }) catch tasks.StopReport(_) {
     return false
   }
 
@@ -186,9 +186,15 @@ fn can_retain(retention: Duration) -> Bool {
 }
 
 test "a negative retention panics" {
-  expect can_retain(0s)
+  expect can_make(0s)
   sim.allow_panics(1)
-  expect not can_retain(-1us)
+  expect not can_make(-1us)
+}
+
+test "a negative allowance panics, and one that's longer than the retention doesn't" {
+  expect can_make(60s, 0s) and can_make(60s, 1h)
+  sim.allow_panics(1)
+  expect not can_make(60s, -1us)
 }
 
 test "the longest retention keeps a reading from the first Moment to the last" {
@@ -231,4 +237,65 @@ test "a lagging arrival looks back only as far as the horizon" {
   advanced.advance(second(161))
   expect tracker.add(second(101), 1, ()).since_higher == 1s
   expect advanced.add(second(101), 1, ()).since_higher is none
+}
+
+// A tracker that allows 5 seconds, after it's given each (time, value).
+fn lenient(readings: [(Int, Int)]) -> Tracker<Int> {
+  var tracker = Tracker<Int>.new(60s, allowance: 5s)
+  for (at, value) in readings { tracker.add(second(at), value, ()) }
+  tracker
+}
+
+test "an allowance can be read back, and is zero unless it's given" {
+  expect lenient([(100, 1), (96, 2)]).allowance == 5s
+  expect Tracker<Int>.new(60s).allowance == 0s
+}
+
+test "a late peak counts at its own date, and expires by it" {
+  var tracker = lenient([(100, 10), (103, 12)])
+  expect tracker.add(second(101), 50, ()) == Arrival { since_higher: none, since_lower: 0s }
+  expect tracker.newest == second(103) and tracker.horizon == second(43)
+
+  peak = Extreme<Int> { at: second(101), value: 50, payload: (), expires_after: second(161) }
+  expect tracker.high_since(second(100)) == :complete(peak)
+  expect tracker.high_since(second(102)).found()?.value == 12
+  expect tracker.low_since(second(100)).found()?.value == 10
+  expect tracker.low_since(second(101)).found()?.value == 12
+
+  tracker.advance(second(161))
+  expect tracker.high_since(second(101)) == :complete(peak)
+  tracker.advance(second(162))
+  expect tracker.high_since(second(101)) is :incomplete(some(high)) and high.value == 12
+}
+
+test "the allowance is measured from the newest reading, and advancing uses none of it" {
+  var tracker = Tracker<F64>.new(60s, allowance: 5s)
+  tracker.add(second(100), 1.0, ())
+  tracker.add(second(95), 1.0, ())
+  expect tracker.add(second(95) - 1us, 1.0, ()) fails :out_of_order
+
+  tracker.advance(second(130))
+  tracker.add(second(96), 1.0, ())
+
+  tracker.advance(second(158))
+  tracker.add(second(98), 1.0, ())
+  expect tracker.add(second(97), 1.0, ()) fails :expired
+  expect tracker.add(second(94), 1.0, ()) fails :out_of_order
+  expect tracker.add(second(94), 0.0 / 0.0, ()) fails :not_comparable
+}
+
+test "with no allowance, a late peak is refused" {
+  var tracker = Tracker<Int>.new(60s)
+  tracker.add(second(100), 10, ())
+  tracker.add(second(103), 12, ())
+  expect tracker.add(second(101), 50, ()) fails :out_of_order
+  expect tracker.high_since(second(100)).found()?.value == 12
+}
+
+test "the longest allowance takes a reading from the first Moment after one from the last" {
+  longest = Duration.from_seconds(Int.max_value())
+  var tracker = Tracker<Int>.new(longest, allowance: longest)
+  tracker.add(Moment.epoch() + longest, 1, ())
+  tracker.add(earliest_moment, 2, ())
+  expect tracker.high_since(earliest_moment).found()?.at == earliest_moment
 }

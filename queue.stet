@@ -41,14 +41,13 @@ pub fn Queue.insert(edit self, take reading: Reading<Value, Payload>) -> Standin
 
   // The first of the later-dated ones beats the rest, so it's the only one to compare with.
   is_beaten = @set_aside.first() is some(next) and @side.beats(next.value, reading.value)
-  is_matched = @set_aside.first() is some(next) and not @side.beats(reading.value, next.value)
   since_beaten = @push(reading)
-  if is_matched { @readings.pop_back() }
 
+  // This discards the new reading again, if one of these equals or beats it.
   while @set_aside.pop_front() is some(later) {
     decreases @set_aside.size
 
-    @readings.push_back(later)
+    _ = @push(later)
   }
 
   if is_beaten { return :already_beaten }

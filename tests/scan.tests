@@ -4,8 +4,9 @@
 import extremes { Answer, Arrival, Extreme, Refusal, Tracker }
 import random
 
+// The rows are in order of arrival.
 data Row { at: Int, value: Int }
-type Model { retention: Int, now: Int = 0, rows: List<Row> = [] }
+type Model { retention: Int, allowance: Int, now: Int = 0, rows: List<Row> = [] }
 
 // Multiplying by one of these makes the more extreme value the greater one.
 const high = 1
@@ -16,7 +17,7 @@ fn moment(micros: Int) -> Moment { Moment.epoch() + micros * 1us }
 fn Model.has_expired(self, at: Int) -> Bool { @now - at > @retention }
 
 fn Model.refusal(self, at: Int) -> Refusal? {
-  if @rows.any(row => row.at > at) { return :out_of_order }
+  if @rows.any(row => row.at - at > @allowance) { return :out_of_order }
   if @has_expired(at) { :expired } else { none }
 }
 
@@ -26,6 +27,10 @@ fn Model.scan(self, sign: Int, since: Int) -> Answer<Int, Int> {
   for position, row in @rows {
     if row.at < since or @has_expired(row.at) { continue }
     if best is some(extreme) and sign * extreme.value > sign * row.value { continue }
+    if best is some(extreme) and extreme.value == row.value and extreme.at > moment(row.at) {
+      continue
+    }
+
     expires_after = moment(row.at + @retention)
     best = Extreme { at: moment(row.at), value: row.value, payload: position, expires_after }
   }
@@ -34,8 +39,10 @@ fn Model.scan(self, sign: Int, since: Int) -> Answer<Int, Int> {
 }
 
 fn Model.since_beaten(self, sign: Int, arrival: Row) -> Duration? {
-  winner = try @rows.last_where(row => sign * row.value > sign * arrival.value)
-  if @has_expired(winner.at) { none } else { (arrival.at - winner.at) * 1us }
+  winners = @rows.filter(row => sign * row.value > sign * arrival.value)
+  if winners.any(row => row.at > arrival.at) { return 0s }
+  latest = try winners.map(row => row.at).max()
+  if @has_expired(latest) { none } else { (arrival.at - latest) * 1us }
 }
 
 // How many readings could still be an extreme.
@@ -43,7 +50,13 @@ fn Model.contender_count(self, sign: Int) -> Int {
   var count = 0
   for position, row in @rows {
     if @has_expired(row.at) { continue }
-    if @rows[position + 1..].all(later => sign * later.value < sign * row.value) { count += 1 }
+    is_matched = @rows[..position].any(
+      other => other.at > row.at and sign * other.value >= sign * row.value
+    )
+      or @rows[position + 1..].any(
+        other => other.at >= row.at and sign * other.value >= sign * row.value
+      )
+    if not is_matched { count += 1 }
   }
 
   count
@@ -51,10 +64,10 @@ fn Model.contender_count(self, sign: Int) -> Int {
 
 type Pair { tracker: Tracker<Int, Int>, model: Model }
 
-fn Pair.new(retention: Int) -> Pair {
-  var tracker = Tracker<Int, Int>.new(retention * 1us)
+fn Pair.new(retention: Int, allowance: Int = 0) -> Pair {
+  var tracker = Tracker<Int, Int>.new(retention * 1us, allowance * 1us)
   tracker.advance(moment(0))
-  Pair { tracker, model: Model { retention } }
+  Pair { tracker, model: Model { retention, allowance } }
 }
 
 fn Pair.add(edit self, row: Row) {
@@ -90,6 +103,7 @@ fn Pair.expect_agreement(self) {
   }
 
   expect @tracker.entry_count() == @model.contender_count(high) + @model.contender_count(low)
+  expect @tracker.newest == @model.rows.map(row => moment(row.at)).max()
 }
 
 // The ranges are small so that ties, shared times and exact expiries are common. An Offset is from
@@ -100,7 +114,7 @@ type ShortRetention = Int where 0 <= it <= 20
 type Step = add(Offset, Level) | advance(Offset)
 
 test "a tracker agrees with a scan after every step" (retention: ShortRetention, steps: [Step]) {
-  var pair = Pair.new(retention)
+  var pair = Pair.new(retention, each(0, 1, 2, 30))
   for step in steps {
     match step {
       :add(offset, value) => pair.add(Row { at: pair.model.now + offset, value })
@@ -118,6 +132,17 @@ test "a tracker agrees with a scan over a long walk that falls, wanders or rises
   for count in 1..=1500 {
     value += drift + rng.below(11) - 5
     pair.add(Row { at: pair.model.now + rng.below(3), value })
+    if count % 100 == 0 { pair.expect_agreement() }
+  }
+}
+
+test "a tracker agrees with a scan over a long walk whose readings are delayed" {
+  drift = each(-3, 0, 3)
+  var pair = Pair.new(each(200, 10), allowance: 20), rng = random.new(7)
+  for count in 1..=1000 {
+    // A few are delayed by more than the allowance.
+    at = count - rng.below(25)
+    pair.add(Row { at, value: drift * at + rng.below(11) })
     if count % 100 == 0 { pair.expect_agreement() }
   }
 }
