@@ -6,7 +6,7 @@ must not panic
 
 import ./lemmas
 import ./queue { Queue }
-import ./readings { Reading, Side, Standing }
+import ./readings { Reading, Side }
 import ./rules { contenders, is_valid_feed, scan, time_since_beaten }
 
 // Arithmetic on times stops at the end of their range.
@@ -74,8 +74,13 @@ pub type Answer<Value, Payload = ()> =
 // How long it had been since anything beat a new reading. An equal value doesn't beat it. A field
 // is none if nothing in the retention period did, so the reading is that period's high or low. That
 // only makes it a record since `horizon`, and a lagging reading may be very close to that. A field
-// is 0s if a later-dated reading already beats it.
+// is 0s if a later-dated reading already beats it, which `Standings` tells apart from a gap of
+// zero.
 pub data Arrival { since_higher: Duration?, since_lower: Duration? }
+
+// On one side, a new reading is `:already_beaten`, has a `:gap(Duration)` or is a `:record`.
+pub type Standing = readings.Standing
+pub data Standings { high: Standing, low: Standing }
 
 // Why a reading wasn't added.
 pub type Refusal =
@@ -121,6 +126,30 @@ pub fn Tracker.add(
   take value: Value,
   take payload: Payload,
 ) -> ignorable Arrival fails Refusal {
+  // The arrival is told what a scan of the earlier readings would tell it.
+  claim if succeeds {
+    result.since_higher == time_since_beaten(:high, old @feed, @horizon, at, old value)
+      and result.since_lower == time_since_beaten(:low, old @feed, @horizon, at, old value)
+  }
+
+  standings = @add_with_standings(at, value, payload)
+  Arrival { since_higher: gap_of(standings.high), since_lower: gap_of(standings.low) }
+}
+
+// Callers take none to mean a record, so a reading that's already beaten has to have a gap.
+table gap_of(standing: Standing) -> Duration? {
+  :already_beaten => 0s
+  :gap(gap)       => gap
+  :record         => none
+}
+
+// Does what `add` does, and also says whether a later-dated reading already beats this one.
+pub fn Tracker.add_with_standings(
+  edit self,
+  at: Moment,
+  take value: Value,
+  take payload: Payload,
+) -> Standings fails Refusal {
   // Only a NaN, an expired reading or one that's out of order is refused, and that changes nothing.
   claim fails
     == (old value != old value or at < old @horizon or any earlier in old @feed { at < earlier.at })
@@ -146,12 +175,6 @@ pub fn Tracker.add(
   claim if succeeds { @horizon == max(old @horizon, at - @retention) }
   claim @retention == old @retention
 
-  // The arrival is told what a scan of the earlier readings would tell it.
-  claim if succeeds {
-    result.since_higher == time_since_beaten(:high, old @feed, @horizon, at, old value)
-      and result.since_lower == time_since_beaten(:low, old @feed, @horizon, at, old value)
-  }
-
   if @refusal(at, value) is some(reason) { fail reason }
 
   reading = Reading { at, value, payload }
@@ -162,21 +185,11 @@ pub fn Tracker.add(
   proof lemmas.last_to_outrank_is_a_contender(:low, @feed, @horizon, reading.value)
   @feed = proof_only(@feed + [reading])
   if @newest is some(newest) and at < newest {
-    return Arrival {
-      since_higher: gap_of(@highs.insert(reading)),
-      since_lower: gap_of(@lows.insert(reading)),
-    }
+    return Standings { high: @highs.insert(reading), low: @lows.insert(reading) }
   }
 
   @newest = at
-  Arrival { since_higher: @highs.push(reading), since_lower: @lows.push(reading) }
-}
-
-// Callers take none to mean a record, so a reading that's already beaten has to have a gap.
-table gap_of(standing: Standing) -> Duration? {
-  :already_beaten => 0s
-  :gap(gap)       => gap
-  :record         => none
+  Standings { high: @highs.push(reading), low: @lows.push(reading) }
 }
 
 fn Tracker.refusal(self, at: Moment, value: Value) -> Refusal? {

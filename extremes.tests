@@ -299,3 +299,54 @@ test "the longest allowance takes a reading from the first Moment after one from
   tracker.add(earliest_moment, 2, ())
   expect tracker.high_since(earliest_moment).found()?.at == earliest_moment
 }
+
+test "a late peak is a record on one side, and already beaten on the other" {
+  var tracker = lenient([(100, 10), (103, 12)])
+  expect tracker.add_with_standings(second(101), 50, ())
+    == Standings { high: :record, low: :already_beaten }
+}
+
+test "a tie goes by date, and then by arrival" {
+  var tracker = Tracker<Int, Text>.new(60s, allowance: 5s)
+  tracker.add(second(100), 7, "a")
+  tracker.add(second(104), 3, "")
+  tied = Standings { high: :record, low: :already_beaten }
+  expect tracker.add_with_standings(second(100), 7, "b") == tied
+  expect tracker.add_with_standings(second(99), 7, "c") == tied
+  expect tracker.high_since(second(99)).found()?.payload == "b"
+}
+
+test "a late reading discards from the middle of a queue, and isn't kept if it's beaten" {
+  var tracker = lenient([(100, 90), (102, 40), (104, 30), (106, 20)])
+  expect tracker.entry_count() == 5
+
+  expect tracker.add_with_standings(second(103), 50, ())
+    == Standings { high: :gap(3s), low: :already_beaten }
+  expect tracker.entry_count() == 5
+  expect tracker.high_since(second(101)).found()?.value == 50
+
+  expect tracker.add_with_standings(second(102), 25, ())
+    == Standings { high: :already_beaten, low: :already_beaten }
+  expect tracker.entry_count() == 5
+}
+
+test "a late reading that's equaled isn't beaten" {
+  var tracker = lenient([(100, 9), (104, 5)])
+  expect tracker.add_with_standings(second(102), 5, ())
+    == Standings { high: :gap(2s), low: :record }
+  expect tracker.low_since(second(100)).found()?.at == second(104)
+  expect tracker.entry_count() == 3
+}
+
+test "a gap of zero is told apart from being already beaten, and neither is a record" {
+  var tracker = lenient([(100, 9), (104, 1)])
+  expect tracker.add_with_standings(second(100), 5, ())
+    == Standings { high: :gap(0s), low: :already_beaten }
+  expect tracker.add(second(100), 5, ()) == Arrival { since_higher: 0s, since_lower: 0s }
+}
+
+test "a late reading that only expired ones beat is a record" {
+  var tracker = lenient([(100, 9), (104, 1)])
+  tracker.advance(second(161))
+  expect tracker.add_with_standings(second(101), 5, ()).high == :record
+}

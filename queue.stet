@@ -41,7 +41,7 @@ pub fn Queue.insert(edit self, take reading: Reading<Value, Payload>) -> Standin
 
   // The first of the later-dated ones beats the rest, so it's the only one to compare with.
   is_beaten = @set_aside.first() is some(next) and @side.beats(next.value, reading.value)
-  since_beaten = @push(reading)
+  standing = @push(reading)
 
   // This discards the new reading again, if one of these equals or beats it.
   while @set_aside.pop_front() is some(later) {
@@ -50,13 +50,11 @@ pub fn Queue.insert(edit self, take reading: Reading<Value, Payload>) -> Standin
     _ = @push(later)
   }
 
-  if is_beaten { return :already_beaten }
-  if since_beaten is some(gap) { :gap(gap) } else { :record }
+  if is_beaten { :already_beaten } else { standing }
 }
 
-// Adds the newest reading, and discards those that it equals or beats. Returns the time since
-// the latest one that beats it.
-pub fn Queue.push(edit self, take reading: Reading<Value, Payload>) -> Duration? {
+// Adds the newest reading, and discards those that it equals or beats.
+pub fn Queue.push(edit self, take reading: Reading<Value, Payload>) -> Standing {
   spec before = old @readings.items()
   spec survivors = those_outranking(old @side, before, (old reading).value)
   spec belongs_at_back = (old self).is_monotonic()
@@ -65,7 +63,8 @@ pub fn Queue.push(edit self, take reading: Reading<Value, Payload>) -> Duration?
 
   claim if belongs_at_back {
     identical(@readings.items(), survivors + [old reading])
-      and result == survivors.last().map(last => (old reading).at - last.at)
+      and result
+        == if survivors.last() is some(last) { :gap((old reading).at - last.at) } else { :record }
       and @is_monotonic()
   }
 
@@ -91,9 +90,14 @@ pub fn Queue.push(edit self, take reading: Reading<Value, Payload>) -> Duration?
     prove identical(@readings.items(), survivors)
   }
 
-  since_beaten = @readings.last().map(last => reading.at - last.at)
+  standing: Standing = if @readings.last() is some(last) {
+    :gap(reading.at - last.at)
+  } else {
+    :record
+  }
+
   @readings.push_back(reading)
-  since_beaten
+  standing
 }
 
 pub fn Queue.discard_before(edit self, horizon: Moment) {

@@ -1,7 +1,7 @@
 // Compares a Tracker with a model that keeps every reading and scans them. The model is written
 // from the spec, and calls nothing of the package's. Its times are Ints that count microseconds.
 
-import extremes { Answer, Arrival, Extreme, Refusal, Tracker }
+import extremes { Answer, Arrival, Extreme, Refusal, Standing, Standings, Tracker }
 import random
 
 // The rows are in order of arrival.
@@ -38,11 +38,19 @@ fn Model.scan(self, sign: Int, since: Int) -> Answer<Int, Int> {
   if @has_expired(since) { :incomplete(best) } else { :complete(best) }
 }
 
-fn Model.since_beaten(self, sign: Int, arrival: Row) -> Duration? {
+fn Model.standing(self, sign: Int, arrival: Row) -> Standing {
   winners = @rows.filter(row => sign * row.value > sign * arrival.value)
-  if winners.any(row => row.at > arrival.at) { return 0s }
-  latest = try winners.map(row => row.at).max()
-  if @has_expired(latest) { none } else { (arrival.at - latest) * 1us }
+  if winners.any(row => row.at > arrival.at) { return :already_beaten }
+  latest = winners.map(row => row.at).max() else return :record
+  if @has_expired(latest) { :record } else { :gap((arrival.at - latest) * 1us) }
+}
+
+fn Model.since_beaten(self, sign: Int, arrival: Row) -> Duration? {
+  match @standing(sign, arrival) {
+    :already_beaten => 0s
+    :gap(gap) => gap
+    :record => none
+  }
 }
 
 // How many readings could still be an extreme.
@@ -82,6 +90,10 @@ fn Pair.add(edit self, row: Row) {
   }
 
   @model.now = max(@model.now, row.at)
+  var twin = copy @tracker
+  expect twin.add_with_standings(moment(row.at), row.value, payload)
+    == Standings { high: @model.standing(high, row), low: @model.standing(low, row) }
+
   expect @tracker.add(moment(row.at), row.value, payload) == Arrival {
     since_higher: @model.since_beaten(high, row),
     since_lower: @model.since_beaten(low, row),
@@ -144,5 +156,37 @@ test "a tracker agrees with a scan over a long walk whose readings are delayed" 
     at = count - rng.below(25)
     pair.add(Row { at, value: drift * at + rng.below(11) })
     if count % 100 == 0 { pair.expect_agreement() }
+  }
+}
+
+// This needs no model. A reading's payload is the number of its step.
+test "the order of arrival makes no difference" (retention: ShortRetention, steps: [Step]) {
+  var tracker = Tracker<Int, Int>.new(retention * 1us, each(1us, 2us, 30us))
+  var accepted = List<(Row, Int)>(), now = 0
+  tracker.advance(moment(now))
+  for number, step in steps {
+    match step {
+      :add(offset, value) => {
+        _ = tracker.add(moment(now + offset), value, number) catch _ { continue }
+        accepted.push((Row { at: now + offset, value }, number))
+        now += max(offset, 0)
+      }
+      :advance(offset) => {
+        tracker.advance(moment(now + offset))
+        now += max(offset, 0)
+      }
+    }
+  }
+
+  var in_order = Tracker<Int, Int>.new(retention * 1us)
+  for (row, number) in accepted.sorted_by(((row, _)) => row.at) {
+    in_order.add(moment(row.at), row.value, number)
+  }
+
+  in_order.advance(moment(now))
+  expect tracker.entry_count() == in_order.entry_count()
+  for since in now - retention - 2..=now + 1 {
+    expect tracker.high_since(moment(since)) == in_order.high_since(moment(since))
+    expect tracker.low_since(moment(since)) == in_order.low_since(moment(since))
   }
 }
