@@ -53,8 +53,9 @@ pub fn Queue.insert(edit self, take reading: Reading<Value, Payload>) -> Standin
   if is_beaten { :already_beaten } else { standing }
 }
 
-// Adds the newest reading, and discards those that it equals or beats.
-pub fn Queue.push(edit self, take reading: Reading<Value, Payload>) -> Standing {
+// Adds the newest reading, and discards those that it equals or beats. It's inline so that
+// `insert`'s calls of it don't slow the readings that come in order.
+pub inline fn Queue.push(edit self, take reading: Reading<Value, Payload>) -> Standing {
   spec before = old @readings.items()
   spec survivors = those_outranking(old @side, before, (old reading).value)
   spec belongs_at_back = (old self).is_monotonic()
@@ -68,36 +69,33 @@ pub fn Queue.push(edit self, take reading: Reading<Value, Payload>) -> Standing 
       and @is_monotonic()
   }
 
-  while @readings.last() is some(last) and not @side.beats(last.value, reading.value) {
-    invariant @readings.size <= before.size
-      and identical(@readings.items(), before[..@readings.size])
-    invariant every i in @readings.size..before.size {
-      not outranks(@side, before[i].value, reading.value)
+  if @readings.last() is some(last) and not @side.beats(last.value, reading.value) {
+    // The first one that's discarded is left to be overwritten, which saves a pop and a push.
+    while @readings.get(@readings.size - 2) is some(previous)
+        and not @side.beats(previous.value, reading.value) {
+      invariant 0 < @readings.size <= before.size
+        and identical(@readings.items(), before[..@readings.size])
+      invariant every i in @readings.size - 1..before.size {
+        not outranks(@side, before[i].value, reading.value)
+      }
+
+      decreases @readings.size
+
+      @readings.pop_back()
     }
 
-    decreases @readings.size
-
-    @readings.pop_back()
-  }
-
-  // The last one left beats the new reading, so all those ahead of it do too.
-  proof if belongs_at_back {
-    prove every i in 0..@readings.size { outranks(@side, before[i].value, reading.value) } by {
-      // Citing the law spares a search for it in each type of value.
-      lemmas.order_laws(@side, before[i].value, before[@readings.size - 1].value, reading.value)
-    }
-
-    prove identical(@readings.items(), survivors)
-  }
-
-  standing: Standing = if @readings.last() is some(last) {
-    :gap(reading.at - last.at)
+    standing = standing_behind(@readings.get(@readings.size - 2)?.at, reading.at)
+    @readings.set(@readings.size - 1, reading)
+    standing
   } else {
-    :record
+    standing = standing_behind(@readings.last()?.at, reading.at)
+    @readings.push_back(reading)
+    standing
   }
+}
 
-  @readings.push_back(reading)
-  standing
+fn standing_behind(winner_at: Moment?, at: Moment) -> Standing {
+  if winner_at is some(earlier) { :gap(at - earlier) } else { :record }
 }
 
 pub fn Queue.discard_before(edit self, horizon: Moment) {
