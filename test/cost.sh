@@ -28,8 +28,8 @@ compare() {
 
 # work_of_call TREND SIZE CALL prints the work of a call on a full feed, leaving out filling it.
 work_of_call() {
-  before=$(work "var feed = Feed.full(:$1, $2)") || exit 1
-  after=$(work "var feed = Feed.full(:$1, $2); feed.$3") || exit 1
+  before=$(work "var feed = Feed.full(:$1, $2, $allowance)") || exit 1
+  after=$(work "var feed = Feed.full(:$1, $2, $allowance); feed.$3") || exit 1
   echo $((after - before))
 }
 
@@ -45,12 +45,13 @@ check() {
 # check_amortized CALL compares the work, for each reading, of filling a feed and then the call.
 check_amortized() {
   for trend in falling rising; do
-    small_work=$(work "var feed = Feed.full(:$trend, $small); feed.$1")
-    large_work=$(work "var feed = Feed.full(:$trend, $large); feed.$1")
+    small_work=$(work "var feed = Feed.full(:$trend, $small, $allowance); feed.$1")
+    large_work=$(work "var feed = Feed.full(:$trend, $large, $allowance); feed.$1")
     compare "filling and $1, $trend" $((small_work / small)) $((large_work / large)) $constant
   done
 }
 
+allowance=0s
 check 'ask_across(1000)' $logarithmic
 check 'ask_outside(1000)' $logarithmic
 check 'add_more(1000)' $constant
@@ -58,3 +59,9 @@ check 'add_ties(1000)' $constant
 check 'idle(1000)' $constant
 check_amortized 'spike()'
 check_amortized 'go_quiet()'
+
+# This allowance covers the whole queue, so it isn't what limits the work.
+allowance=24h
+check 'add_more(1000)' $constant
+check 'add_late(250)' $constant
+check_amortized 'late_spike()'

@@ -3,6 +3,7 @@
 // miss a limit on a queue's length.
 
 import extremes { Answer, Extreme, Tracker }
+import random
 
 const interval = 10ms
 const retention = 24h
@@ -31,7 +32,44 @@ fn check_trend(slope: Int) {
   }
 }
 
+// A day's steady fall gives the same answers whether or not each reading is delayed by up to 200
+// ms.
+fn check_delays() {
+  day_count = retention / interval
+  longest_delay = 200ms / interval
+  var in_order = Tracker<Int, Int>.new(retention)
+  var delayed = Tracker<Int, Int>.new(retention, allowance: 1s)
+
+  // Each slot has the numbers of the readings that are due at one of the next ticks.
+  var due = List.filled(longest_delay + 1, List<Int>()), rng = random.new(1), late_count = 0
+  for tick in 0..day_count + longest_delay {
+    if tick < day_count {
+      in_order.add(time_of(tick), -tick, tick)
+      due[(tick + rng.below(longest_delay + 1)) % due.size].push(tick)
+    }
+
+    for number in due[tick % due.size] {
+      if delayed.newest is some(newest) and time_of(number) < newest { late_count += 1 }
+      delayed.add(time_of(number), -number, number)
+    }
+
+    due[tick % due.size].clear()
+  }
+
+  if late_count < day_count / 2 { panic("only {late_count} readings were late") }
+  if delayed.entry_count() != in_order.entry_count() { panic("the entry counts differ") }
+  for window in [1m, 1h, 24h] {
+    since = time_of(day_count - 1) - window
+    if delayed.high_since(since) != in_order.high_since(since) {
+      panic("the {window} highs differ")
+    }
+
+    if delayed.low_since(since) != in_order.low_since(since) { panic("the {window} lows differ") }
+  }
+}
+
 fn main() {
   check_trend(-1)
   check_trend(1)
+  check_delays()
 }

@@ -20,8 +20,8 @@ type Feed { trend: Trend, size: Int, tracker: Tracker<Int, Int>, count: Int = 0 
 
 fn time_of(number: Int) -> Moment { Moment.epoch() + number * interval }
 
-fn Feed.full(trend: Trend, size: Int) -> Feed {
-  var feed = Feed { trend, size, tracker: Tracker.new((size - 1) * interval) }
+fn Feed.full(trend: Trend, size: Int, allowance: Duration = 0s) -> Feed {
+  var feed = Feed { trend, size, tracker: Tracker.new((size - 1) * interval, allowance) }
   feed.add_more(size)
   feed
 }
@@ -40,6 +40,23 @@ fn Feed.add_ties(edit self, count: Int) {
   for _ in 0..count {
     @tracker.add(time_of(newest), @trend.slope * newest, newest) catch _ { panic("it's in order") }
   }
+}
+
+// Carries on the trend in runs of four that each come backwards, so three in four are late.
+fn Feed.add_late(edit self, run_count: Int) {
+  for _ in 0..run_count {
+    for number in reverse @count..@count + 4 {
+      @tracker.add(time_of(number), @trend.slope * number, number) catch _ { panic("it's allowed") }
+    }
+
+    @count += 4
+  }
+}
+
+// Empties the older half of the long queue in one call, by a late reading that beats all of it.
+fn Feed.late_spike(edit self) {
+  middle = @count - @size / 2 - 1
+  @tracker.add(time_of(middle), -@trend.slope, middle) catch _ { panic("it's allowed") }
 }
 
 // Makes the calls that leave the queues as they are.
@@ -110,6 +127,19 @@ test "one call can empty a long queue" {
   expect feed.tracker.entry_count() == 3
 }
 
+// The allowance covers the whole queue, so it isn't what limits the work.
+test "a late reading doesn't walk the entries that are dated before it" {
+  var feed = Feed.full(each(Trend.all), 300_000, allowance: 24h)
+  feed.add_late(75_000)
+  expect feed.tracker.entry_count() == 300_000 + 1
+}
+
+test "a late reading doesn't move the later entries again for each one that it discards" {
+  var feed = Feed.full(each(Trend.all), 300_000, allowance: 24h)
+  feed.late_spike()
+  expect feed.tracker.entry_count() == 1 + 150_000 + 1
+}
+
 // An `expect` allocates, so the helpers that this calls have none.
 test "a tracker that has been full needs no more memory, even after it empties" {
   var feed = Feed.full(each(Trend.all), 1000)
@@ -120,4 +150,10 @@ test "a tracker that has been full needs no more memory, even after it empties" 
     feed.add_more(10_000)
     feed.spike()
   }) == 0
+}
+
+test "a late reading needs no more memory than an earlier one that was as late" {
+  var feed = Feed.full(each(Trend.all), 1000, allowance: 24h)
+  feed.add_late(1)
+  expect sim.bytes_allocated(() => feed.add_late(10_000)) == 0
 }
