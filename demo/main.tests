@@ -1,5 +1,6 @@
 import system { FakeLog, FakeStdout }
 
+// The answers are the ones that it gave when these same requests came in order.
 test "the dashboard shows each window, and marks only the week as incomplete" {
   var stdout = FakeStdout.new()
   code = with Console = edit stdout, Log = FakeLog.new() { main() }
@@ -20,5 +21,6 @@ test "the dashboard shows each window, and marks only the week as incomplete" {
       slowest: 6035ms on /cart, 9h ago, expires in 14h (incomplete)
       fastest: 26ms on /search, 10h ago, expires in 13h (incomplete)
     Holding 27 entries for 172800 requests
+    47803 reports came late, and all were counted
     """
 }
