@@ -1,7 +1,10 @@
 // How a feed's contenders change as it goes on, and why they can answer for all of it.
 
 import ./readings { Reading, Side }
-import ./rules { contenders, is_valid_feed, outranks, scan, those_outranking, those_since }
+import ./rules {
+  contenders, is_monotonic, is_valid_feed, kept_with, outranks, scan, standing_among, those_after,
+  those_outranking, those_since, those_until,
+}
 
 // The prover finds these laws of order by itself for a number or a text, but for a list they have
 // to be cited.
@@ -177,4 +180,93 @@ pub proof fn scan_beats_all_newer<Value: Ordered + Copy, Payload: Copy>(
     scan_beats_all_newer(side, feed[1..], since)
     scan_misses_nothing(side, feed[1..], since)
   }
+}
+
+// If one entry of a queue beats a value, so do all those ahead of it.
+pub proof fn survivors_are_a_prefix<Value: Ordered + Copy, Payload: Copy>(
+  side: Side,
+  kept: [Reading<Value, Payload>],
+  count: Int,
+  value: Value,
+) {
+  require is_monotonic(side, kept), value == value, 0 <= count <= kept.size
+  require count == 0 or outranks(side, kept[count - 1].value, value)
+  require every i in count..kept.size { not outranks(side, kept[i].value, value) }
+  claim identical(those_outranking(side, kept, value), kept[..count])
+
+  prove every i in 0..count { outranks(side, kept[i].value, value) } by {
+    // Citing the law spares a search for it in each type of value.
+    order_laws(side, kept[i].value, kept[count - 1].value, value)
+  }
+}
+
+// Once the entries that are dated after an arrival are set aside, it belongs at the back. Of those,
+// only the first matters to its standing.
+pub proof fn queue_splits<Value: Ordered + Copy, Payload: Copy>(
+  side: Side,
+  kept: [Reading<Value, Payload>],
+  place: Int,
+  arrival: Reading<Value, Payload>,
+) {
+  require is_monotonic(side, kept), arrival.value == arrival.value, 0 <= place <= kept.size
+  require place == 0 or kept[place - 1].at <= arrival.at
+  require every i in place..kept.size { kept[i].at > arrival.at }
+  claim is_monotonic(side, kept[..place])
+    and every entry in kept[..place] { entry.at <= arrival.at }
+  claim identical(
+    kept_with(side, kept[..place], arrival),
+    those_outranking(side, kept[..place], arrival.value) + [arrival],
+  )
+  claim standing_among(side, kept, arrival.at, arrival.value)
+    == if place < kept.size and outranks(side, kept[place].value, arrival.value) {
+      :already_beaten
+    } else {
+      standing_among(side, kept[..place], arrival.at, arrival.value)
+    }
+
+  prove identical(those_until(kept[..place], arrival.at), kept[..place])
+  prove those_after(kept[..place], arrival.at).size == 0
+  prove identical(
+    those_outranking(side, kept, arrival.value),
+    those_outranking(side, kept[..place], arrival.value)
+      + those_outranking(side, kept[place..], arrival.value),
+  )
+  prove every i in place + 1..kept.size {
+    if outranks(side, kept[i].value, arrival.value) {
+      outranks(side, kept[place].value, arrival.value)
+    }
+  } by {
+    order_laws(side, kept[place].value, kept[i].value, arrival.value)
+  }
+}
+
+// An entry that was set aside belongs at the back, and pushing it discards at most the arrival.
+pub proof fn kept_with_one_more<Value: Ordered + Copy, Payload: Copy>(
+  side: Side,
+  kept: [Reading<Value, Payload>],
+  count: Int,
+  arrival: Reading<Value, Payload>,
+) {
+  spec so_far = kept_with(side, kept[..count], arrival)
+
+  require is_monotonic(side, kept), 0 <= count < kept.size, kept[count].at > arrival.at
+  require arrival.value == arrival.value
+
+  claim every entry in so_far { entry.at <= kept[count].at }
+  claim identical(
+    kept_with(side, kept[..count + 1], arrival),
+    those_outranking(side, so_far, kept[count].value) + [kept[count]],
+  )
+
+  spec earlier = those_outranking(side, those_until(kept[..count], arrival.at), arrival.value)
+  spec later = those_after(kept[..count], arrival.at)
+  prove identical(
+    those_until(kept[..count + 1], arrival.at),
+    those_until(kept[..count], arrival.at),
+  )
+  prove identical(those_after(kept[..count + 1], arrival.at), later + [kept[count]])
+  prove every entry in kept[..count] { outranks(side, entry.value, kept[count].value) }
+  prove every entry in earlier { outranks(side, entry.value, kept[count].value) }
+  prove identical(those_outranking(side, earlier, kept[count].value), earlier)
+  prove identical(those_outranking(side, later, kept[count].value), later)
 }

@@ -8,23 +8,16 @@
 
 import ./lemmas
 import ./readings { Reading, Side, Standing }
-import ./rules { is_valid_feed, outranks, those_outranking, those_since }
+import ./rules { kept_with, outranks, standing_among, those_outranking, those_since }
 
 pub type Queue<Value: Ordered + Copy + Owned, Payload: Copy + Owned> {
   pub readonly side: Side,
   pub readonly readings: Deque<Reading<Value, Payload>>,
   // It's empty except during `insert`, and is only a field so that its memory is reused.
-  set_aside: Deque<Reading<Value, Payload>> = Deque(),
+  pub readonly set_aside: Deque<Reading<Value, Payload>> = Deque(),
 }
 
-// The readings are in order of time, and each beats all those behind it.
-pub spec fn Queue.is_monotonic(self) -> Bool {
-  is_valid_feed(@readings.items()) and every later in 0..@readings.size {
-    every earlier in 0..later {
-      outranks(@side, @readings.items()[earlier].value, @readings.items()[later].value)
-    }
-  }
-}
+pub spec fn Queue.is_monotonic(self) -> Bool { rules.is_monotonic(@side, @readings.items()) }
 
 pub fn Queue.new(side: Side) -> Queue<Value, Payload> { Queue { side, readings: Deque() } }
 
@@ -33,11 +26,30 @@ pub fn Queue.new(side: Side) -> Queue<Value, Payload> { Queue { side, readings: 
 //
 // The later-dated ones are set aside meanwhile, so each moves twice however many are discarded.
 pub fn Queue.insert(edit self, take reading: Reading<Value, Payload>) -> Standing {
+  spec before = old @readings.items()
+  spec arrival = old reading
+  spec is_valid =
+    (old self).is_monotonic() and (old @set_aside).size == 0 and arrival.value == arrival.value
+
+  claim @set_aside.size == 0
+  claim if is_valid {
+    identical(@readings.items(), kept_with(old @side, before, arrival))
+      and result == standing_among(old @side, before, arrival.at, arrival.value)
+      and @is_monotonic()
+  }
+
   while @readings.last() is some(last) and last.at > reading.at {
+    invariant @readings.size <= before.size
+      and identical(@readings.items(), before[..@readings.size])
+    invariant if is_valid { identical(@set_aside.items(), before[@readings.size..]) }
+    invariant every i in @readings.size..before.size { before[i].at > reading.at }
     decreases @readings.size
 
     if @readings.pop_back() is some(later) { @set_aside.push_front(later) }
   }
+
+  spec place = @readings.size
+  proof if is_valid { lemmas.queue_splits(@side, before, place, arrival) }
 
   // The first of the later-dated ones beats the rest, so it's the only one to compare with.
   is_beaten = @set_aside.first() is some(next) and @side.beats(next.value, reading.value)
@@ -45,7 +57,21 @@ pub fn Queue.insert(edit self, take reading: Reading<Value, Payload>) -> Standin
 
   // This discards the new reading again, if one of these equals or beats it.
   while @set_aside.pop_front() is some(later) {
+    invariant if is_valid {
+      @set_aside.size <= before.size - place
+        and identical(@set_aside.items(), before[before.size - @set_aside.size..])
+        and identical(
+          @readings.items(),
+          kept_with(@side, before[..before.size - @set_aside.size], arrival),
+        )
+        and @is_monotonic()
+    }
+
     decreases @set_aside.size
+
+    proof if is_valid {
+      lemmas.kept_with_one_more(@side, before, before.size - @set_aside.size - 1, arrival)
+    }
 
     _ = @push(later)
   }
@@ -64,8 +90,7 @@ pub inline fn Queue.push(edit self, take reading: Reading<Value, Payload>) -> St
 
   claim if belongs_at_back {
     identical(@readings.items(), survivors + [old reading])
-      and result
-        == if survivors.last() is some(last) { :gap((old reading).at - last.at) } else { :record }
+      and result == standing_among(old @side, before, (old reading).at, (old reading).value)
       and @is_monotonic()
   }
 
@@ -84,10 +109,18 @@ pub inline fn Queue.push(edit self, take reading: Reading<Value, Payload>) -> St
       @readings.pop_back()
     }
 
+    proof if belongs_at_back {
+      lemmas.survivors_are_a_prefix(@side, before, @readings.size - 1, reading.value)
+    }
+
     standing = standing_behind(@readings.get(@readings.size - 2)?.at, reading.at)
     @readings.set(@readings.size - 1, reading)
     standing
   } else {
+    proof if belongs_at_back {
+      lemmas.survivors_are_a_prefix(@side, before, before.size, reading.value)
+    }
+
     standing = standing_behind(@readings.last()?.at, reading.at)
     @readings.push_back(reading)
     standing

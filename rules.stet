@@ -1,6 +1,6 @@
 // The terms that the claims are written in. They share no function with the code that they check.
 
-import ./readings { Reading, Side }
+import ./readings { Reading, Side, Standing }
 
 pub spec fn outranks<Value: Ordered>(side: Side, value: Value, other: Value) -> Bool {
   if side == :high { other < value } else { value < other }
@@ -13,11 +13,53 @@ pub spec fn is_valid_feed<Value: Ordered, Payload>(feed: [Reading<Value, Payload
   }
 }
 
+// The readings are in order of time, and each beats all those behind it.
+pub spec fn is_monotonic<Value: Ordered, Payload>(
+  side: Side,
+  kept: [Reading<Value, Payload>],
+) -> Bool {
+  is_valid_feed(kept) and every later in 0..kept.size {
+    every earlier in 0..later { outranks(side, kept[earlier].value, kept[later].value) }
+  }
+}
+
 pub spec fn those_since<Value: Copy, Payload: Copy>(
   feed: [Reading<Value, Payload>],
   since: Moment,
 ) -> [Reading<Value, Payload>] {
   feed.filter(reading => reading.at >= since)
+}
+
+pub spec fn those_until<Value: Copy, Payload: Copy>(
+  feed: [Reading<Value, Payload>],
+  at: Moment,
+) -> [Reading<Value, Payload>] {
+  feed.filter(reading => reading.at <= at)
+}
+
+pub spec fn those_after<Value: Copy, Payload: Copy>(
+  feed: [Reading<Value, Payload>],
+  at: Moment,
+) -> [Reading<Value, Payload>] {
+  feed.filter(reading => reading.at > at)
+}
+
+// The readings in order of date, with those of one date in their order of arrival. The terms below
+// take a feed in this order, so by "later" they mean further along it.
+pub spec fn by_date<Value: Copy, Payload: Copy>(
+  feed: [Reading<Value, Payload>],
+) -> [Reading<Value, Payload>] {
+  last = feed.last() else return []
+  placed(by_date(feed[..feed.size - 1]), last)
+}
+
+// The feed, with the reading put before the first one that's dated after it.
+pub spec fn placed<Value: Copy, Payload: Copy>(
+  feed: [Reading<Value, Payload>],
+  reading: Reading<Value, Payload>,
+) -> [Reading<Value, Payload>] {
+  first = feed.first() else return [reading]
+  if first.at > reading.at { [reading] + feed } else { [first] + placed(feed[1..], reading) }
 }
 
 pub spec fn those_outranking<Value: Ordered + Copy, Payload: Copy>(
@@ -56,7 +98,30 @@ pub spec fn scan<Value: Ordered + Copy, Payload: Copy>(
   }
 }
 
-// The time from the last unexpired reading that beats `value` until `at`.
+// What a queue holds once it's given a reading of any date.
+pub spec fn kept_with<Value: Ordered + Copy, Payload: Copy>(
+  side: Side,
+  kept: [Reading<Value, Payload>],
+  reading: Reading<Value, Payload>,
+) -> [Reading<Value, Payload>] {
+  earlier = those_outranking(side, those_until(kept, reading.at), reading.value)
+  later = those_after(kept, reading.at)
+  is_unmatched = every other in later { outranks(side, reading.value, other.value) }
+  if is_unmatched { earlier + [reading] + later } else { earlier + later }
+}
+
+// The standing of a value that's dated `at`, which goes by the last of the rivals to beat it.
+pub spec fn standing_among<Value: Ordered + Copy, Payload: Copy>(
+  side: Side,
+  rivals: [Reading<Value, Payload>],
+  at: Moment,
+  value: Value,
+) -> Standing {
+  winner = those_outranking(side, rivals, value).last() else return :record
+  if winner.at > at { :already_beaten } else { :gap(at - winner.at) }
+}
+
+// The time from the last unexpired reading that beats `value` until `at`, or 0s if it's after `at`.
 pub spec fn time_since_beaten<Value: Ordered + Copy, Payload: Copy>(
   side: Side,
   feed: [Reading<Value, Payload>],
@@ -64,5 +129,7 @@ pub spec fn time_since_beaten<Value: Ordered + Copy, Payload: Copy>(
   at: Moment,
   value: Value,
 ) -> Duration? {
-  those_outranking(side, those_since(feed, horizon), value).last().map(last => at - last.at)
+  those_outranking(side, those_since(feed, horizon), value)
+    .last()
+    .map(last => max(at - last.at, 0s))
 }
