@@ -7,7 +7,9 @@ must not panic
 import ./lemmas
 import ./queue { Queue }
 import ./readings { Reading, Side }
-import ./rules { contenders, is_valid_feed, scan, time_since_beaten }
+import ./rules {
+  by_date, contenders, is_valid_feed, scan, standing_among, those_since, time_since_beaten,
+}
 
 // Arithmetic on times stops at the end of their range.
 const earliest_moment = Moment.epoch() - Duration.from_seconds(Int.max_value())
@@ -30,18 +32,21 @@ pub type Tracker<Value: Ordered + Copy + Owned, Payload: Copy + Owned = ()> {
   pub readonly newest: Moment?,
   highs: Queue<Value, Payload>,
   lows: Queue<Value, Payload>,
-  // Every reading that was ever accepted. Only the proofs have this.
+  // Every reading that was ever accepted, in order of arrival. Only the proofs have this.
   feed: ProofOnly<List<Reading<Value, Payload>>> = proof_only([]),
 }
   // A reading is kept until it expires or a later one equals or beats it, and no longer.
-  claim identical(@highs.readings.items(), contenders(:high, @feed, @horizon))
-  claim identical(@lows.readings.items(), contenders(:low, @feed, @horizon))
+  claim identical(@highs.readings.items(), contenders(:high, by_date(@feed), @horizon))
+  claim identical(@lows.readings.items(), contenders(:low, by_date(@feed), @horizon))
 
   // Each queue is sorted by time and by value, so it can be searched, and trimmed from either end.
   claim @highs.is_monotonic() and @lows.is_monotonic()
 
-  // The other fields agree with the feed, so an accepted reading belongs at the back of each queue.
-  claim is_valid_feed(@feed) and @newest == @feed.last()?.at
+  // The other fields agree with the feed, so a reading that isn't late belongs at the back of each
+  // queue, and one that is can't move the horizon.
+  claim is_valid_feed(by_date(@feed)) and @newest == by_date(@feed).last()?.at
+  claim if @newest is some(newest) { @horizon >= newest - @retention }
+  claim @highs.set_aside.size == 0 and @lows.set_aside.size == 0
   claim @highs.side == :high and @lows.side == :low
   claim every kept in @highs.readings.items() { @newest is some(newest) and kept.at <= newest }
   claim every kept in @lows.readings.items() { @newest is some(newest) and kept.at <= newest }
@@ -53,6 +58,7 @@ pub type Tracker<Value: Ordered + Copy + Owned, Payload: Copy + Owned = ()> {
       and identical(@feed[..(old @feed).size], old @feed)
       and @horizon >= old @horizon
       and @retention == old @retention
+      and @allowance == old @allowance
   }
 
 // A reading that's the highest or the lowest since some time.
@@ -103,7 +109,7 @@ Refusal is Shown {
 
 // With no allowance, readings have to be added in order of date.
 pub fn Tracker.new(retention: Retention, allowance: Allowance = 0s) -> Tracker<Value, Payload> {
-  claim result.feed.is_empty() and result.retention == retention
+  claim result.feed.is_empty() and result.retention == retention and result.allowance == allowance
   claim every moment: Moment { result.horizon <= moment }
 
   Tracker {
@@ -126,10 +132,46 @@ pub fn Tracker.add(
   take value: Value,
   take payload: Payload,
 ) -> ignorable Arrival fails Refusal {
-  // The arrival is told what a scan of the earlier readings would tell it.
+  // Only a NaN, an expired reading or one that's out of order is refused, and that changes nothing.
+  claim fails
+    == (old value != old value
+      or at < old @horizon
+      or any earlier in old @feed { earlier.at - at > @allowance })
+  claim if fails { identical(self, old self) }
+
+  // The reason is the first that applies. So a NaN is never blamed on its time, which would invite
+  // the caller to send it again with a later one.
+  claim if fails reason {
+    reason
+      == if old value != old value {
+        :not_comparable
+      } else if any earlier in old @feed { earlier.at - at > @allowance } {
+        :out_of_order
+      } else {
+        :expired
+      }
+  }
+
   claim if succeeds {
-    result.since_higher == time_since_beaten(:high, old @feed, @horizon, at, old value)
-      and result.since_lower == time_since_beaten(:low, old @feed, @horizon, at, old value)
+    identical(@feed, old @feed + [Reading { at, value: old value, payload: old payload }])
+  }
+
+  claim if succeeds { @horizon == max(old @horizon, at - @retention) }
+  claim @retention == old @retention
+
+  // A late reading moves neither the present nor the newest reading's time.
+  claim if succeeds {
+    if old @newest is some(newest) and at < newest {
+      @newest == newest and @horizon == old @horizon
+    } else {
+      @newest == at
+    }
+  }
+
+  // The arrival is told what a scan of the unexpired readings would tell it.
+  claim if succeeds {
+    result.since_higher == time_since_beaten(:high, by_date(old @feed), @horizon, at, old value)
+      and result.since_lower == time_since_beaten(:low, by_date(old @feed), @horizon, at, old value)
   }
 
   standings = @add_with_standings(at, value, payload)
@@ -152,7 +194,9 @@ pub fn Tracker.add_with_standings(
 ) -> Standings fails Refusal {
   // Only a NaN, an expired reading or one that's out of order is refused, and that changes nothing.
   claim fails
-    == (old value != old value or at < old @horizon or any earlier in old @feed { at < earlier.at })
+    == (old value != old value
+      or at < old @horizon
+      or any earlier in old @feed { earlier.at - at > @allowance })
   claim if fails { identical(self, old self) }
 
   // The reason is the first that applies. So a NaN is never blamed on its time, which would invite
@@ -161,7 +205,7 @@ pub fn Tracker.add_with_standings(
     reason
       == if old value != old value {
         :not_comparable
-      } else if any earlier in old @feed { at < earlier.at } {
+      } else if any earlier in old @feed { earlier.at - at > @allowance } {
         :out_of_order
       } else {
         :expired
@@ -175,14 +219,30 @@ pub fn Tracker.add_with_standings(
   claim if succeeds { @horizon == max(old @horizon, at - @retention) }
   claim @retention == old @retention
 
+  // A late reading moves neither the present nor the newest reading's time.
+  claim if succeeds {
+    if old @newest is some(newest) and at < newest {
+      @newest == newest and @horizon == old @horizon
+    } else {
+      @newest == at
+    }
+  }
+
+  // The reading is told what a scan of the unexpired ones would tell it.
+  claim if succeeds {
+    result.high == standing_among(:high, those_since(by_date(old @feed), @horizon), at, old value)
+      and result.low
+        == standing_among(:low, those_since(by_date(old @feed), @horizon), at, old value)
+  }
+
+  proof lemmas.by_date_has_the_same_readings(@feed)
   if @refusal(at, value) is some(reason) { fail reason }
 
   reading = Reading { at, value, payload }
   @advance(at)
-  proof lemmas.contenders_after_arrival(:high, @feed, @horizon, reading)
-  proof lemmas.contenders_after_arrival(:low, @feed, @horizon, reading)
-  proof lemmas.last_to_outrank_is_a_contender(:high, @feed, @horizon, reading.value)
-  proof lemmas.last_to_outrank_is_a_contender(:low, @feed, @horizon, reading.value)
+  proof lemmas.feed_after_arrival(@feed, reading)
+  proof lemmas.queue_after_arrival(:high, by_date(@feed), @horizon, reading)
+  proof lemmas.queue_after_arrival(:low, by_date(@feed), @horizon, reading)
   @feed = proof_only(@feed + [reading])
   if @newest is some(newest) and at < newest {
     return Standings { high: @highs.insert(reading), low: @lows.insert(reading) }
@@ -206,8 +266,8 @@ pub fn Tracker.advance(edit self, now: Moment) {
   claim identical(@feed, old @feed) and @retention == old @retention
 
   horizon = max(@horizon, now - @retention)
-  proof lemmas.contenders_since(:high, @feed, @horizon, horizon)
-  proof lemmas.contenders_since(:low, @feed, @horizon, horizon)
+  proof lemmas.contenders_since(:high, by_date(@feed), @horizon, horizon)
+  proof lemmas.contenders_since(:low, by_date(@feed), @horizon, horizon)
   @horizon = horizon
   @highs.discard_before(@horizon)
   @lows.discard_before(@horizon)
@@ -224,7 +284,8 @@ pub fn Tracker.high_since(self, since: Moment) -> Answer<Value, Payload> {
     }
   }
 
-  proof lemmas.scan_misses_nothing(:high, @feed, since)
+  proof lemmas.by_date_has_the_same_readings(@feed)
+  proof lemmas.scan_misses_nothing(:high, by_date(@feed), since)
   @answer(:high, since)
 }
 
@@ -239,15 +300,16 @@ pub fn Tracker.low_since(self, since: Moment) -> Answer<Value, Payload> {
     }
   }
 
-  proof lemmas.scan_misses_nothing(:low, @feed, since)
+  proof lemmas.by_date_has_the_same_readings(@feed)
+  proof lemmas.scan_misses_nothing(:low, by_date(@feed), since)
   @answer(:low, since)
 }
 
 fn Tracker.answer(self, side: Side, since: Moment) -> Answer<Value, Payload> {
   claim @matches_scan(result, side, since)
 
-  proof lemmas.contenders_since(side, @feed, @horizon, since)
-  proof lemmas.first_contender_is_extreme(side, @feed, max(@horizon, since))
+  proof lemmas.contenders_since(side, by_date(@feed), @horizon, since)
+  proof lemmas.first_contender_is_extreme(side, by_date(@feed), max(@horizon, since))
   found = match side {
     :high => @highs.extreme_since(since)
     :low => @lows.extreme_since(since)
@@ -265,7 +327,9 @@ fn Tracker.answer(self, side: Side, since: Moment) -> Answer<Value, Payload> {
 
 // How many entries the two queues hold together. Only the newest reading is in both.
 pub fn Tracker.entry_count(self) -> Int {
-  claim result == contenders(:high, @feed, @horizon).size + contenders(:low, @feed, @horizon).size
+  claim result
+    == contenders(:high, by_date(@feed), @horizon).size
+      + contenders(:low, by_date(@feed), @horizon).size
 
   @highs.readings.size + @lows.readings.size
 }
@@ -278,7 +342,7 @@ spec fn Tracker.matches_scan(
   side: Side,
   since: Moment,
 ) -> Bool {
-  expected = scan(side, @feed, max(since, @horizon)).map(reading => Extreme {
+  expected = scan(side, by_date(@feed), max(since, @horizon)).map(reading => Extreme {
     at: reading.at,
     value: reading.value,
     payload: reading.payload,
@@ -291,5 +355,5 @@ spec fn Tracker.matches_scan(
   }
 }
 
-// Every reading that was ever accepted, for use in claims.
+// Every reading that was ever accepted, in order of arrival, for use in claims.
 internal spec fn Tracker.all_readings(self) -> [Reading<Value, Payload>] { @feed }

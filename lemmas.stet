@@ -2,8 +2,8 @@
 
 import ./readings { Reading, Side }
 import ./rules {
-  contenders, is_monotonic, is_valid_feed, kept_with, outranks, scan, standing_among, those_after,
-  those_outranking, those_since, those_until,
+  by_date, placed, contenders, is_monotonic, is_valid_feed, kept_with, outranks, scan,
+  standing_among, those_after, those_outranking, those_since, those_until,
 }
 
 // The prover finds these laws of order by itself for a number or a text, but for a list they have
@@ -269,4 +269,170 @@ pub proof fn kept_with_one_more<Value: Ordered + Copy, Payload: Copy>(
   prove every entry in earlier { outranks(side, entry.value, kept[count].value) }
   prove identical(those_outranking(side, earlier, kept[count].value), earlier)
   prove identical(those_outranking(side, later, kept[count].value), later)
+}
+
+proof fn placed_is_an_insertion<Value: Copy, Payload: Copy>(
+  feed: [Reading<Value, Payload>],
+  arrival: Reading<Value, Payload>,
+) {
+  spec place = feed.find_where(reading => reading.at > arrival.at) else feed.size
+
+  claim identical(placed(feed, arrival), feed[..place] + [arrival] + feed[place..])
+
+  if feed.size > 0 { placed_is_an_insertion(feed[1..], arrival) }
+}
+
+proof fn placed_keeps_order<Value: Ordered + Copy, Payload: Copy>(
+  feed: [Reading<Value, Payload>],
+  arrival: Reading<Value, Payload>,
+) {
+  require is_valid_feed(feed), arrival.value == arrival.value
+  claim is_valid_feed(placed(feed, arrival))
+  claim if every reading in feed { reading.at <= arrival.at } {
+    identical(placed(feed, arrival), feed + [arrival])
+  }
+
+  placed_is_an_insertion(feed, arrival)
+}
+
+pub proof fn by_date_has_the_same_readings<Value: Copy, Payload: Copy>(
+  feed: [Reading<Value, Payload>],
+) {
+  claim is_permutation(by_date(feed), feed)
+
+  if feed.last() is some(last) {
+    by_date_has_the_same_readings(feed[..feed.size - 1])
+    placed_is_an_insertion(by_date(feed[..feed.size - 1]), last)
+  }
+}
+
+// Whatever discarded a reading equals or beats it, so the contenders can stand in for them all.
+proof fn outranking_the_contenders<Value: Ordered + Copy, Payload: Copy>(
+  side: Side,
+  feed: [Reading<Value, Payload>],
+  horizon: Moment,
+  value: Value,
+) {
+  require is_valid_feed(feed), value == value, every reading in feed { reading.at >= horizon }
+  claim (every reading in feed { outranks(side, value, reading.value) })
+    == (every reading in contenders(side, feed, horizon) { outranks(side, value, reading.value) })
+
+  if feed.size > 0 {
+    outranking_the_contenders(side, feed[1..], horizon, value)
+    prove every later in feed[1..] {
+      if outranks(side, value, later.value) {
+        outranks(side, value, feed[0].value) or outranks(side, feed[0].value, later.value)
+      }
+    } by {
+      order_laws(side, value, feed[0].value, later.value)
+    }
+  }
+}
+
+proof fn contenders_are_from_the_feed<Value: Ordered + Copy, Payload: Copy>(
+  side: Side,
+  feed: [Reading<Value, Payload>],
+  horizon: Moment,
+) {
+  claim every kept in contenders(side, feed, horizon) {
+    any reading in feed { reading.at == kept.at }
+  }
+
+  if feed.size > 0 { contenders_are_from_the_feed(side, feed[1..], horizon) }
+}
+
+proof fn kept_with_one_ahead<Value: Ordered + Copy, Payload: Copy>(
+  side: Side,
+  first: Reading<Value, Payload>,
+  rest: [Reading<Value, Payload>],
+  arrival: Reading<Value, Payload>,
+) {
+  require first.at <= arrival.at
+  claim identical(
+    kept_with(side, [first] + rest, arrival),
+    if outranks(side, first.value, arrival.value) {
+      [first] + kept_with(side, rest, arrival)
+    } else {
+      kept_with(side, rest, arrival)
+    },
+  )
+
+  prove identical(those_after([first] + rest, arrival.at), those_after(rest, arrival.at))
+  prove identical(those_until([first] + rest, arrival.at), [first] + those_until(rest, arrival.at))
+}
+
+proof fn contenders_after_late_arrival<Value: Ordered + Copy, Payload: Copy>(
+  side: Side,
+  feed: [Reading<Value, Payload>],
+  horizon: Moment,
+  arrival: Reading<Value, Payload>,
+) {
+  require is_valid_feed(feed), arrival.value == arrival.value, arrival.at >= horizon
+  claim identical(
+    contenders(side, placed(feed, arrival), horizon),
+    kept_with(side, contenders(side, feed, horizon), arrival),
+  )
+
+  if feed.size > 0 and feed[0].at <= arrival.at {
+    contenders_after_late_arrival(side, feed[1..], horizon, arrival)
+    placed_is_an_insertion(feed[1..], arrival)
+    prove (every later in placed(feed[1..], arrival) { outranks(side, feed[0].value, later.value) })
+      == (outranks(side, feed[0].value, arrival.value)
+        and every later in feed[1..] { outranks(side, feed[0].value, later.value) })
+    spec rest = contenders(side, feed[1..], horizon)
+    kept_with_one_ahead(side, feed[0], rest, arrival)
+    prove identical(placed(feed, arrival)[1..], placed(feed[1..], arrival))
+  } else {
+    spec kept = contenders(side, feed, horizon)
+    outranking_the_contenders(side, feed, horizon, arrival.value)
+    contenders_are_from_the_feed(side, feed, horizon)
+    prove identical(those_after(kept, arrival.at), kept)
+    prove those_until(kept, arrival.at).size == 0
+  }
+}
+
+pub proof fn feed_after_arrival<Value: Ordered + Copy, Payload: Copy>(
+  feed: [Reading<Value, Payload>],
+  arrival: Reading<Value, Payload>,
+) {
+  spec dated = by_date(feed)
+
+  require is_valid_feed(dated), arrival.value == arrival.value
+
+  claim identical(by_date(feed + [arrival]), placed(dated, arrival))
+  claim is_valid_feed(placed(dated, arrival))
+  claim placed(dated, arrival).last()?.at == max(dated.last()?.at else arrival.at, arrival.at)
+
+  placed_keeps_order(dated, arrival)
+  placed_is_an_insertion(dated, arrival)
+}
+
+// All that a tracker needs to know about one of its queues, when it accepts a reading.
+pub proof fn queue_after_arrival<Value: Ordered + Copy, Payload: Copy>(
+  side: Side,
+  feed: [Reading<Value, Payload>],
+  horizon: Moment,
+  arrival: Reading<Value, Payload>,
+) {
+  spec before = contenders(side, feed, horizon)
+  spec after = contenders(side, placed(feed, arrival), horizon)
+
+  require is_valid_feed(feed), arrival.value == arrival.value, arrival.at >= horizon
+
+  claim if feed.last() is some(newest) and arrival.at < newest.at {
+    identical(after, kept_with(side, before, arrival))
+      and every kept in after { kept.at <= newest.at }
+  } else {
+    identical(after, those_outranking(side, before, arrival.value) + [arrival])
+      and every kept in after { kept.at <= arrival.at }
+  }
+
+  claim standing_among(side, before, arrival.at, arrival.value)
+    == standing_among(side, those_since(feed, horizon), arrival.at, arrival.value)
+
+  placed_keeps_order(feed, arrival)
+  contenders_are_from_the_feed(side, feed, horizon)
+  contenders_after_arrival(side, feed, horizon, arrival)
+  contenders_after_late_arrival(side, feed, horizon, arrival)
+  last_to_outrank_is_a_contender(side, feed, horizon, arrival.value)
 }

@@ -3,7 +3,7 @@
 import ./extremes { Arrival, Extreme, Tracker }
 import ./lemmas
 import ./readings { Side }
-import ./rules { scan }
+import ./rules { by_date, scan }
 
 // If nothing else arrives, an extreme stays the answer up to the moment that it gave. After that,
 // only a later reading can be.
@@ -22,15 +22,16 @@ fn ask_before_and_after<Value: Ordered + Copy + Owned, Payload: Copy + Owned>(
   }
 
   // Both answers are the tracker's own, so the claim above isn't met by finding nothing.
-  claim result.0?.at == scan(side, old tracker.all_readings(), max(since, old tracker.horizon))?.at
-  claim result.1?.at == scan(side, tracker.all_readings(), max(since, tracker.horizon))?.at
+  claim result.0?.at
+    == scan(side, by_date(old tracker.all_readings()), max(since, old tracker.horizon))?.at
+  claim result.1?.at == scan(side, by_date(tracker.all_readings()), max(since, tracker.horizon))?.at
 
   first_answer = ask(tracker, side, since)
   spec old_start = max(since, tracker.horizon)
   tracker.advance(now)
   proof lemmas.scan_of_shorter_window(
     side,
-    tracker.all_readings(),
+    by_date(tracker.all_readings()),
     old_start,
     max(since, tracker.horizon),
   )
@@ -59,7 +60,7 @@ fn announce<Value: Ordered + Copy + Owned, Payload: Copy + Owned>(
   claim if succeeds {
     every earlier in old tracker.all_readings() {
       if earlier.at >= tracker.horizon and earlier.value > value {
-        result.since_higher is some(gap) and 0s <= gap <= at - earlier.at
+        result.since_higher is some(gap) and 0s <= gap <= max(at - earlier.at, 0s)
       }
     }
   }
@@ -67,12 +68,13 @@ fn announce<Value: Ordered + Copy + Owned, Payload: Copy + Owned>(
   claim if succeeds {
     every earlier in old tracker.all_readings() {
       if earlier.at >= tracker.horizon and earlier.value < value {
-        result.since_lower is some(gap) and 0s <= gap <= at - earlier.at
+        result.since_lower is some(gap) and 0s <= gap <= max(at - earlier.at, 0s)
       }
     }
   }
 
-  spec feed = tracker.all_readings()
+  proof lemmas.by_date_has_the_same_readings(tracker.all_readings())
+  spec feed = by_date(tracker.all_readings())
   arrival = tracker.add(at, value, payload)
   proof lemmas.last_to_outrank_is_the_latest(:high, feed, tracker.horizon, value)
   proof lemmas.last_to_outrank_is_the_latest(:low, feed, tracker.horizon, value)
@@ -86,7 +88,7 @@ fn show<Value: Ordered + Copy + Owned, Payload: Copy + Owned>(
   side: Side,
   since: Moment,
 ) -> Extreme<Value, Payload>? {
-  spec feed = tracker.all_readings()
+  spec feed = by_date(tracker.all_readings())
 
   claim if result is some(shown) {
     shown.at >= since and shown.at >= tracker.horizon and any i in 0..feed.size {
