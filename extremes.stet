@@ -357,3 +357,8 @@ spec fn Tracker.matches_scan(
 
 // Every reading that was ever accepted, in order of arrival, for use in claims.
 internal spec fn Tracker.all_readings(self) -> [Reading<Value, Payload>] { @feed }
+
+// The entries in one of the queues, for use in claims.
+internal spec fn Tracker.entries(self, side: Side) -> [Reading<Value, Payload>] {
+  if side == :high { @highs.readings.items() } else { @lows.readings.items() }
+}

@@ -134,7 +134,9 @@ pub proof fn last_to_outrank_is_the_latest<Value: Ordered + Copy, Payload: Copy>
   require is_valid_feed(feed)
 
   claim if winner is some(last) {
-    any reading in feed { reading.at == last.at }
+    last.at >= horizon and any reading in feed {
+      reading.at == last.at and outranks(side, reading.value, value)
+    }
   }
 
   claim every reading in feed {
@@ -303,6 +305,55 @@ pub proof fn by_date_has_the_same_readings<Value: Copy, Payload: Copy>(
   if feed.last() is some(last) {
     by_date_has_the_same_readings(feed[..feed.size - 1])
     placed_is_an_insertion(by_date(feed[..feed.size - 1]), last)
+  }
+}
+
+// This checks the definition of by_date, which the tracker's claims all rest on.
+pub proof fn by_date_is_a_stable_sort<Value: Ordered + Copy, Payload: Copy>(
+  feed: [Reading<Value, Payload>],
+  date: Moment,
+) {
+  require every reading in feed { reading.value == reading.value }
+  claim is_valid_feed(by_date(feed))
+  claim identical(
+    by_date(feed).filter(reading => reading.at == date),
+    feed.filter(reading => reading.at == date),
+  )
+
+  if feed.last() is some(last) {
+    by_date_is_a_stable_sort(feed[..feed.size - 1], date)
+    placed_keeps_order(by_date(feed[..feed.size - 1]), last)
+    placed_follows_its_date(by_date(feed[..feed.size - 1]), last, date)
+  }
+}
+
+proof fn placed_follows_its_date<Value: Ordered + Copy, Payload: Copy>(
+  feed: [Reading<Value, Payload>],
+  arrival: Reading<Value, Payload>,
+  date: Moment,
+) {
+  require is_valid_feed(feed)
+  claim identical(
+    placed(feed, arrival).filter(reading => reading.at == date),
+    (feed + [arrival]).filter(reading => reading.at == date),
+  )
+
+  if feed.size > 0 and feed[0].at <= arrival.at {
+    placed_follows_its_date(feed[1..], arrival, date)
+  } else if arrival.at == date {
+    prove feed.filter(reading => reading.at == date).size == 0
+  }
+}
+
+pub proof fn by_date_leaves_a_sorted_feed<Value: Ordered + Copy, Payload: Copy>(
+  feed: [Reading<Value, Payload>],
+) {
+  require is_valid_feed(feed)
+  claim identical(by_date(feed), feed)
+
+  if feed.last() is some(last) {
+    by_date_leaves_a_sorted_feed(feed[..feed.size - 1])
+    placed_keeps_order(feed[..feed.size - 1], last)
   }
 }
 

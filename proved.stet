@@ -1,8 +1,8 @@
 // This file is only here for its proofs, and the package's users can't import it.
 
-import ./extremes { Arrival, Extreme, Tracker }
+import ./extremes { Arrival, Extreme, Standing, Standings, Tracker }
 import ./lemmas
-import ./readings { Side }
+import ./readings { Reading, Side }
 import ./rules { by_date, scan }
 
 // If nothing else arrives, an extreme stays the answer up to the moment that it gave. After that,
@@ -81,8 +81,117 @@ fn announce<Value: Ordered + Copy + Owned, Payload: Copy + Owned>(
   arrival
 }
 
+// A reading is never called a record when an unexpired one of any date beats it, or already beaten
+// when no later-dated one does. Its gap leads back to one that beat it, and past none.
+fn announce_standings<Value: Ordered + Copy + Owned, Payload: Copy + Owned>(
+  edit tracker: Tracker<Value, Payload>,
+  at: Moment,
+  value: Value,
+  payload: Payload,
+) -> Standings {
+  spec feed = old tracker.all_readings()
+
+  claim if succeeds {
+    is_honest(result.high, :high, feed, tracker.horizon, at, value)
+      and is_honest(result.low, :low, feed, tracker.horizon, at, value)
+  }
+
+  standings = tracker.add_with_standings(at, value, payload)
+  proof standing_is_honest(:high, feed, tracker.horizon, at, value)
+  proof standing_is_honest(:low, feed, tracker.horizon, at, value)
+  standings
+}
+
+// This takes the feed in any order, and uses none of the terms in rules.stet.
+spec fn is_honest<Value: Ordered + Copy, Payload: Copy>(
+  standing: Standing,
+  side: Side,
+  feed: [Reading<Value, Payload>],
+  horizon: Moment,
+  at: Moment,
+  value: Value,
+) -> Bool {
+  match standing {
+    :already_beaten => any other in feed {
+      beats_now(side, other, horizon, value) and other.at > at
+    }
+    :gap(gap) => gap >= 0s
+      and (any other in feed {
+        beats_now(side, other, horizon, value) and gap == at - other.at
+      })
+      and every other in feed {
+        if beats_now(side, other, horizon, value) { gap <= at - other.at }
+      }
+    :record => every other in feed { not beats_now(side, other, horizon, value) }
+  }
+}
+
+spec fn beats_now<Value: Ordered, Payload>(
+  side: Side,
+  other: Reading<Value, Payload>,
+  horizon: Moment,
+  value: Value,
+) -> Bool {
+  other.at >= horizon and if side == :high { other.value > value } else { other.value < value }
+}
+
+proof fn standing_is_honest<Value: Ordered + Copy, Payload: Copy>(
+  side: Side,
+  feed: [Reading<Value, Payload>],
+  horizon: Moment,
+  at: Moment,
+  value: Value,
+) {
+  spec standing = rules.standing_among(side, rules.those_since(by_date(feed), horizon), at, value)
+
+  require rules.is_valid_feed(by_date(feed))
+
+  claim is_honest(standing, side, feed, horizon, at, value)
+
+  lemmas.last_to_outrank_is_the_latest(side, by_date(feed), horizon, value)
+  prove is_honest(standing, side, by_date(feed), horizon, at, value)
+  lemmas.by_date_has_the_same_readings(feed)
+}
+
+// The order of arrival makes no difference. A tracker with no allowance accepts the same readings
+// sorted by date, and once it's told the same present, it has the same entries and answers.
+fn replay_in_order<Value: Ordered + Copy + Owned, Payload: Copy + Owned>(
+  tracker: Tracker<Value, Payload>,
+  sorted: [Reading<Value, Payload>],
+  present: Moment,
+) -> Tracker<Value, Payload> {
+  spec is_replay = identical(sorted, by_date(tracker.all_readings()))
+    and tracker.horizon == present - tracker.retention
+
+  claim if is_replay {
+    succeeds
+      and identical(result.entries(:high), tracker.entries(:high))
+      and identical(result.entries(:low), tracker.entries(:low))
+      and every since: Moment {
+        identical(result.high_since(since), tracker.high_since(since))
+          and identical(result.low_since(since), tracker.low_since(since))
+      }
+  }
+
+  var in_order = Tracker<Value, Payload>.new(tracker.retention)
+  for count, reading in sorted {
+    invariant in_order.retention == tracker.retention and in_order.allowance == 0s
+    invariant identical(in_order.all_readings(), sorted[..count])
+    invariant if is_replay {
+      in_order.horizon <= tracker.horizon
+        and every later in sorted[count..] { in_order.horizon <= later.at }
+    }
+
+    in_order.add(reading.at, reading.value, reading.payload)
+  }
+
+  in_order.advance(present)
+  proof if is_replay { lemmas.by_date_leaves_a_sorted_feed(sorted) }
+  in_order
+}
+
 // An answer never shows a reading that's made up, expired or from before the window, or one that a
-// newer reading ties. This too uses none of the terms in rules.stet.
+// newer reading ties. Of the terms in rules.stet, this uses only by_date.
 fn show<Value: Ordered + Copy + Owned, Payload: Copy + Owned>(
   tracker: Tracker<Value, Payload>,
   side: Side,
@@ -121,7 +230,15 @@ fn call_everything<Value: Ordered + Copy + Owned, Payload: Copy + Owned>(
   _ = tracker.entry_count()
   _ = ask_before_and_after(edit tracker, :high, at, at)
   _ = announce(edit tracker, at, value, payload)
+  _ = announce_standings(edit tracker, at, value, payload)
+  _ = replay_in_order(tracker, [Reading { at, value, payload }], at)
   _ = show(tracker, :high, at)
+
+  // No other proof needs this lemma, so it's cited here to have it proved for each type.
+  proof {
+    lemmas.by_date_has_the_same_readings(tracker.all_readings())
+    lemmas.by_date_is_a_stable_sort(tracker.all_readings(), at)
+  }
 }
 
 pub fn with_ints(edit tracker: Tracker<Int, Int>, at: Moment, value: Int, payload: Int) {
