@@ -293,8 +293,6 @@ proof fn placed_keeps_order<Value: Ordered + Copy, Payload: Copy>(
   claim if every reading in feed { reading.at <= arrival.at } {
     identical(placed(feed, arrival), feed + [arrival])
   }
-
-  placed_is_an_insertion(feed, arrival)
 }
 
 pub proof fn by_date_has_the_same_readings<Value: Copy, Payload: Copy>(
@@ -368,16 +366,7 @@ proof fn outranking_the_contenders<Value: Ordered + Copy, Payload: Copy>(
   claim (every reading in feed { outranks(side, value, reading.value) })
     == (every reading in contenders(side, feed, horizon) { outranks(side, value, reading.value) })
 
-  if feed.size > 0 {
-    outranking_the_contenders(side, feed[1..], horizon, value)
-    prove every later in feed[1..] {
-      if outranks(side, value, later.value) {
-        outranks(side, value, feed[0].value) or outranks(side, feed[0].value, later.value)
-      }
-    } by {
-      order_laws(side, value, feed[0].value, later.value)
-    }
-  }
+  if feed.size > 0 { outranking_the_contenders(side, feed[1..], horizon, value) }
 }
 
 proof fn contenders_are_from_the_feed<Value: Ordered + Copy, Payload: Copy>(
@@ -409,7 +398,6 @@ proof fn kept_with_one_ahead<Value: Ordered + Copy, Payload: Copy>(
   )
 
   prove identical(those_after([first] + rest, arrival.at), those_after(rest, arrival.at))
-  prove identical(those_until([first] + rest, arrival.at), [first] + those_until(rest, arrival.at))
 }
 
 proof fn contenders_after_late_arrival<Value: Ordered + Copy, Payload: Copy>(
@@ -454,7 +442,6 @@ pub proof fn feed_after_arrival<Value: Ordered + Copy, Payload: Copy>(
   claim is_valid_feed(placed(dated, arrival))
   claim placed(dated, arrival).last()?.at == max(dated.last()?.at else arrival.at, arrival.at)
 
-  placed_keeps_order(dated, arrival)
   placed_is_an_insertion(dated, arrival)
 }
 

@@ -149,7 +149,6 @@ proof fn standing_is_honest<Value: Ordered + Copy, Payload: Copy>(
   claim is_honest(standing, side, feed, horizon, at, value)
 
   lemmas.last_to_outrank_is_the_latest(side, by_date(feed), horizon, value)
-  prove is_honest(standing, side, by_date(feed), horizon, at, value)
   lemmas.by_date_has_the_same_readings(feed)
 }
 
@@ -175,7 +174,6 @@ fn replay_in_order<Value: Ordered + Copy + Owned, Payload: Copy + Owned>(
 
   var in_order = Tracker<Value, Payload>.new(tracker.retention)
   for count, reading in sorted {
-    invariant in_order.retention == tracker.retention and in_order.allowance == 0s
     invariant identical(in_order.all_readings(), sorted[..count])
     invariant if is_replay {
       in_order.horizon <= tracker.horizon

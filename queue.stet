@@ -42,6 +42,8 @@ pub fn Queue.insert(edit self, take reading: Reading<Value, Payload>) -> Standin
     invariant @readings.size <= before.size
       and identical(@readings.items(), before[..@readings.size])
     invariant if is_valid { identical(@set_aside.items(), before[@readings.size..]) }
+
+    // All that has been set aside is dated after the reading.
     invariant every i in @readings.size..before.size { before[i].at > reading.at }
     decreases @readings.size
 
@@ -100,6 +102,8 @@ pub inline fn Queue.push(edit self, take reading: Reading<Value, Payload>) -> St
         and not @side.beats(previous.value, reading.value) {
       invariant 0 < @readings.size <= before.size
         and identical(@readings.items(), before[..@readings.size])
+
+      // The reading equals or beats the last entry, and all that have been popped.
       invariant every i in @readings.size - 1..before.size {
         not outranks(@side, before[i].value, reading.value)
       }
@@ -117,10 +121,6 @@ pub inline fn Queue.push(edit self, take reading: Reading<Value, Payload>) -> St
     @readings.set(@readings.size - 1, reading)
     standing
   } else {
-    proof if belongs_at_back {
-      lemmas.survivors_are_a_prefix(@side, before, before.size, reading.value)
-    }
-
     standing = standing_behind(@readings.last()?.at, reading.at)
     @readings.push_back(reading)
     standing
