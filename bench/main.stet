@@ -6,6 +6,7 @@ import random
 
 const interval = 10ms
 const reading_count = 48h / interval
+const run_size = 200ms / interval
 const query_count = 1_000_000
 
 fn time_feed(name: Str, next_value: fn(Int) -> Int) {
@@ -31,8 +32,24 @@ fn time_feed(name: Str, next_value: fn(Int) -> Int) {
   Console.print("  {tracker.entry_count()} entries, checksum {checksum}")
 }
 
+// The same fall, but each 200 ms of it comes backwards.
+fn time_late_feed() {
+  var tracker = Tracker<Int, Int>.new(24h, allowance: 1s)
+  start = Clock.monotonic()
+  for first in 0..reading_count by run_size {
+    for number in reverse first..first + run_size {
+      tracker.add(Moment.epoch() + number * interval, -number, number)
+    }
+  }
+
+  add_nanos = (Clock.monotonic() - start).micros() * 1000 / reading_count
+  Console.print("late fall: {add_nanos} ns an add")
+  Console.print("  {tracker.entry_count()} entries")
+}
+
 fn main() {
   var rng = random.new(1)
   time_feed("noise", _ => rng.below(1_000_000_000))
   time_feed("steady fall", number => -number)
+  time_late_feed()
 }

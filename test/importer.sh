@@ -33,7 +33,7 @@ diff expected.txt printed.txt
 
 # A user can track any ordered type, and not just those in proved.stet.
 cat > src/main.stet <<'END'
-import local/extremes { Tracker }
+import local/extremes { Standing, Tracker }
 
 data Version { major: Int, name: Text }
 Version is Ordered
@@ -44,7 +44,7 @@ Tree is Ordered
 type Usd = Decimal(2)
 
 fn check_pair<Value: Ordered + Copy + Owned>(lower: Value, higher: Value) {
-  var tracker = Tracker<Value, Text>.new(1h)
+  var tracker = Tracker<Value, Text>.new(1h, allowance: 1s)
   start = Moment.epoch()
   tracker.add(start, higher, "higher")
   arrival = tracker.add(start + 1s, lower, "lower")
@@ -53,6 +53,9 @@ fn check_pair<Value: Ordered + Copy + Owned>(lower: Value, higher: Value) {
   :complete(some(low)) = tracker.low_since(start) else panic("there's no low")
   if high.payload != "higher" or low.payload != "lower" { panic("an extreme is wrong") }
   if arrival.since_higher != 1s or tracker.entry_count() != 3 { panic("the arrival is wrong") }
+
+  late = tracker.add_with_standings(start, higher, "late")
+  if late.high != Standing.record or late.low != :already_beaten { panic("a standing is wrong") }
 }
 
 fn main() {
