@@ -1,7 +1,7 @@
 # Notes
 
 ## Open questions
-None.
+- **Should `add` itself say that a reading is already beaten?** That would need a new field or type in `Arrival`, which stops today's programs from compiling if they take one apart. So `add` reports it as a gap of 0s, and never as a record, and `add_with_standings` tells the two apart. If a break is ever acceptable, `add` could return `Standings`.
 
 ## Rules that must always hold
 "Newest", "latest" and "later" go by date. Only among readings of one date is the last one added the later. A reading is late if it's dated before the newest accepted reading.

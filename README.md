@@ -1,6 +1,6 @@
 # extremes
 
-A Stet package that answers the highest and lowest value since any recent moment, and says when each will expire. One tracker serves the last minute, hour and day from one pair of monotonic queues, and discards each reading as soon as it expires or a later one equals or beats it.
+A Stet package that answers the highest and lowest value since any recent moment, and says when each will expire. One tracker serves the last minute, hour and day from one pair of monotonic queues, and discards each reading as soon as it expires or a later one equals or beats it. Readings may arrive late, by up to an allowance that you choose.
 
 ## Using it
 Add this folder to your project with `stet add DIR local/extremes`.
@@ -12,28 +12,32 @@ fn main() {
   now = Clock.now()
 
   // Values can be of any ordered type. With no payload, write Tracker<F64> and pass ().
-  var temperatures = Tracker<F64, Text>.new(24h)
+  var temperatures = Tracker<F64, Text>.new(24h, allowance: 10m)
   for (at, degrees, place) in [
     (now - 3h, 31.5, "roof"),
     (now + 48h, 20.0, "attic"),
     (now - 20m, 18.0, "cellar"),
     (now - 25m, 19.0, "shed"),
+    (now - 22m, 17.5, "well"),
+    (now - 50m, 21.0, "garage"),
     (now - 10s, 24.5, "porch"),
   ] {
-    // The tracker believes any time, and would refuse every reading from before this one.
+    // The tracker believes any time, and would refuse the readings that follow as too late.
     if at > now {
       Console.print("Skipped the {place}: its clock is ahead")
       continue
     }
 
-    arrival = temperatures.add(at, degrees, place) catch refusal {
+    standings = temperatures.add_with_standings(at, degrees, place) catch refusal {
       Console.print("Skipped the {place}: {refusal}")
       continue
     }
 
-    if arrival.since_higher is some(gap) {
-      Console.print("The {place} is the warmest in {gap / 1m} minutes")
-    }
+    Console.print(match standings.high {
+      :record => "The {place} is the warmest so far"
+      :gap(gap) => "The {place} is the warmest in {gap / 1m} minutes"
+      :already_beaten => "The {place} came late, and it's been warmer since"
+    })
   }
 
   // The tracker reads no clock, so tell it that time has passed.
@@ -48,44 +52,60 @@ fn main() {
 }
 ```
 ```text
+The roof is the warmest so far
 Skipped the attic: its clock is ahead
 The cellar is the warmest in 160 minutes
-Skipped the shed: the reading is older than the one before it
+The shed is the warmest in 155 minutes
+The well came late, and it's been warmer since
+Skipped the garage: the reading is older than the one before it
 The porch is the warmest in 179 minutes
 24.5 on the porch
 31.5 on the roof
 That's too long ago to be sure
 ```
 
-demo/main.stet is a small dashboard. Build and run it with `stet build demo/main.stet -o tmp/demo && tmp/demo`.
+demo/main.stet is a small dashboard that's fed by three delayed sources. Build and run it with `stet build demo/main.stet -o tmp/demo && tmp/demo`.
 
 | Call | What it does |
 |-|-|
-| `Tracker<Value, Payload>.new(retention)` | Makes an empty tracker. |
-| `add(at, value, payload)` | Adds a reading, and returns an `Arrival`. Its `since_higher` and `since_lower` are the time since the last strictly higher and lower reading, or none if the retention period has none. |
+| `Tracker<Value, Payload>.new(retention, allowance)` | Makes an empty tracker. The allowance is zero if it's left out. |
+| `add(at, value, payload)` | Adds a reading, and returns an `Arrival`. Its `since_higher` and `since_lower` are the time since the last strictly higher and lower reading, or none if the retention period has none. They're 0s if a later-dated reading already beats this one. |
+| `add_with_standings(at, value, payload)` | Does the same, but returns `Standings`, which tells that case apart from a gap of zero. Its `high` and `low` are each `:already_beaten`, `:gap(duration)` or `:record`. |
 | `high_since(time)`, `low_since(time)` | Return the extreme at or after that time, as `:complete(found)` or `:incomplete(found)`. An incomplete answer covers just the retention period. `found` is none, or an `Extreme` with `at`, `value`, `payload` and `expires_after`. |
 | `advance(now)` | Lets time pass with no reading, and discards what has expired. |
 | `horizon` | The earliest time for which a query is complete. |
-| `retention`, `newest` | The retention period's length, and the last reading's time. |
+| `retention`, `allowance` | What the tracker was made with. |
+| `newest` | The latest date of any accepted reading. |
 | `entry_count()` | How many entries the two queues hold. |
 
 - **The present** is the latest time that `add` or `advance` has accepted. The retention period starts `retention` before it, and includes both ends.
 - **`expires_after`** is the last moment at which an extreme is in the retention period. It leaves a shorter window after `at + window`.
 - **An arrival looks back as far as `horizon`.** So none means a record for `at - horizon`, which is less than `retention` if the reading lags behind `advance`.
-- **`add` fails** with `:out_of_order` for a reading that's older than the last one, `:expired` for one from before the retention period, and `:not_comparable` for a value that is or holds a NaN. Readings may lag behind `advance`.
+- **`add` fails** with `:out_of_order` for a reading that's earlier than `newest` by more than the allowance, `:expired` for one from before the retention period, and `:not_comparable` for a value that is or holds a NaN. Readings may lag behind `advance`.
+- **A late reading** is one that's dated before `newest`. It counts at once, at its own date, and expires by that date. It moves neither the present nor `newest`. In ties and in discarding, "newest" and "later" go by date.
 - **Readings may share a time.** The one that's added last counts as the later. So a falling run with one timestamp is kept whole, though only its first reading can be a high.
-- **Times are believed.** After a reading that's dated in the future, correctly dated ones are refused until they catch up. If it's ahead by more than the retention period, everything else expires too, and only a new tracker recovers. Check a time that you don't trust, as the example does.
+- **Times are believed.** After a reading that's dated in the future, correctly dated ones are refused until they're within the allowance of it. If it's ahead by more than the retention period, everything else expires too, and only a new tracker recovers. Check a time that you don't trust, as the example does.
 - **Answers cover the readings that were accepted.** One can be complete and still miss a peak that was refused, so don't ignore a refusal.
 
+## Choosing an allowance
+The allowance is how far one reading can be overtaken by another. So **take the longest delay of any source, add the most that their clocks can disagree, and leave a margin.** For sources that are delayed by up to 200 ms, with clocks within 100 ms of each other, 300 ms is enough and 1 second is comfortable.
+
+- **Count retries and batches as delay.** A source that uploads once a minute needs over a minute. A quiet spell needs nothing, since `advance` uses none of the allowance.
+- **If you don't know the delays, measure them.** `tracker.newest` minus a reading's date is the allowance that it needs. Log that whenever you get `:out_of_order`.
+- **Err on the long side.** Too short an allowance loses readings, which may be peaks. A long one holds no answer back and keeps no more entries, since a reading only costs by how late it really is. But it does let in more readings whose dates are wrongly in the past.
+- **It may exceed the retention period,** but a reading from before `horizon` is still refused as `:expired`.
+- **Recent answers can still change.** A late reading can alter the answer for any window that it falls in, even a complete one, and can beat a reading that was already called a record.
+
 ## Cost
-An add takes amortized constant time, and a query is a binary search. bench/main.stet retains a day of Ints at 100 readings a second:
+An add takes amortized constant time, and a query is a binary search. A late reading also takes time for each kept entry that's dated after it. bench/main.stet retains a day of Ints at 100 readings a second:
 
 | Values | Entries held | An add | A query |
 |-|-:|-:|-:|
-| Noise | 33 | 35 ns | 20 ns |
+| Noise | 33 | 40 ns | 20 ns |
 | A steady fall, which is the worst case | 8.6 million, with a peak of 400 MB | 20 ns | 1.4 µs |
+| The same, with each 200 ms of it arriving backwards | 8.6 million | 100 ns | |
 
-A queue keeps the memory of its largest size, and reuses it.
+A queue keeps the memory of its largest size, and reuses it. It also keeps room for the most entries that a late reading has had to pass.
 
 ## What's proved
 - Within the retention period, an answer is what a scan of every accepted reading finds, with its payload, and a tie goes to the newest.
@@ -93,19 +113,22 @@ A queue keeps the memory of its largest size, and reuses it.
 - An answer is marked incomplete exactly when the query reaches back past the retention period. A complete one never misses a higher or lower reading that was accepted.
 - Each queue keeps a reading until it expires or a later one equals or beats it, and no longer.
 - If nothing else arrives, an extreme stays the answer to its query up to `expires_after`, and is gone after that.
-- An arrival learns the time since the latest unexpired reading that beat it, or that there is none. That time is never negative, and never reaches back past a reading that beat it.
+- An arrival learns that it's already beaten if a later-dated reading beats it. Otherwise it learns the gap back to the latest unexpired reading that beats it, or that it's a record. It's never called a record when an unexpired reading of any date beats it. Its gap is never negative, and never reaches back past a reading that beat it.
+- The order of arrival makes no difference. A tracker with no allowance accepts the same readings sorted by date, with those of one date in their order of arrival. Once it's told the same present, it has the same entries, highs and lows.
+- A late reading moves neither `horizon` nor `newest`.
 - A reading is refused in just the three cases above, and a refusal changes nothing. Its reason is the first that applies of `:not_comparable`, `:out_of_order` and `:expired`.
 - `entry_count` is the total of the readings that the two queues have to keep.
-- No method changes `retention` or moves `horizon` back, and the other proofs count every reading that was ever accepted. That also binds any `edit self` method that's added later, but not a plain function, or a method that returns a new tracker.
+- No method changes `retention` or `allowance`, or moves `horizon` back, and the other proofs count every reading that was ever accepted. That also binds any `edit self` method that's added later, but not a plain function, or a method that returns a new tracker.
 - Every call on a tracker ends, and none panics. A method that's added later is only proved to end once proved.stet calls it.
 
 The proofs are checked for values of Int, F64, Text, `List<Int>` and `(Int, F64)` (proved.stet). Your release proves none of them again for your own types, unless your own claims rely on them. The proofs assume that memory doesn't run out, and say nothing about cost. rules.stet defines their terms, such as the scan.
 
 ## What's only tested
-- **Cost.** A query's work is logarithmic in the length of a queue, and an add's is amortized constant. A queue that has been full allocates no more. These are tested with Ints, by counting work and not time (tests/cost.tests and test/cost.sh). The times and the peak memory in the table above are only measured.
+- **Cost.** A query's work is logarithmic in the length of a queue, and an add's is amortized constant. A late reading's doesn't grow with the entries before it, apart from those that it discards. A queue that has been full allocates no more, unless a late reading has more entries to pass than any before it. These are tested with Ints, by counting work and not time (tests/cost.tests and test/cost.sh). The times and the peak memory in the table above are only measured.
 - **Other types of value,** such as records, arrays, trees and Decimals. test/importer.sh releases and runs a program that tracks some, and the example above. It checks that neither release has a claim to prove.
 - **The wording of a refusal.**
+- **That programs from before there were allowances still compile.** test/importer.sh releases one.
 
-tests/scan.tests also compares the whole package with a separate model, and test/full_day.stet checks the worst case at its real size.
+tests/scan.tests also compares the whole package with a separate model, and test/full_day.stet checks the worst case at its real size, both in order and delayed.
 
-A negative retention is checked for at run time, and panics.
+A negative retention or allowance is checked for at run time, and panics.

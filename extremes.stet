@@ -124,7 +124,7 @@ pub fn Tracker.new(retention: Retention, allowance: Allowance = 0s) -> Tracker<V
 
 // Adds a reading, in amortized constant time. A late one also takes time for each kept entry that's
 // dated after it. Readings may share a time, and then the one that's added last is the newest. A
-// time far in the future expires everything else, and readings from before it are then refused, so
+// time far in the future expires everything else, and correctly dated readings are then refused, so
 // check a time that you don't trust.
 pub fn Tracker.add(
   edit self,
