@@ -1,32 +1,37 @@
 # Notes
 
 ## Open questions
-- **Should `add` itself say that a reading is already beaten?** That would need a new field or type in `Arrival`, which stops today's programs from compiling if they take one apart. So `add` reports it as a gap of 0s, and never as a record, and `add_with_standings` tells the two apart. If a break is ever acceptable, `add` could return `Standings`.
+- **Should a longer retention reach back at once, where nothing has been lost?** The ticket has it take effect at once, but what has expired is gone, and rule 10 says that the horizon never moves back. So the retention period grows into its new length as time passes. Until then, a time before the horizon makes a query incomplete and a reading expired, and an arrival doesn't look there, even if it's within the new retention. If rule 10 may be relaxed, the horizon could move back as far as the last reading that expired. That would help a tracker that's younger than its old retention, or whose feed has been quiet.
 
 ## Rules that must always hold
-"Newest", "latest" and "later" go by date. Only among readings of one date is the last one added the later. A reading is late if it's dated before the newest accepted reading.
+"Newest", "latest" and "later" go by date. Only among readings of one date is the last one added the later. A reading is late if it's dated before the newest accepted reading. The retention period runs from the horizon to the present. The horizon is the retention before the present, or where it already was if that's later. A reading from before it has expired, for good.
 
 1. Within the retention period, a high or a low is the one that a scan of every reading would find, with its payload. A tie goes to the newest.
 2. An answer is marked incomplete exactly when the query reaches back past the retention period.
 3. A reading is kept until it expires or a later one equals or beats it, and no longer.
-4. An extreme expires when its answer said that it would.
+4. An extreme expires when its answer said that it would, unless the retention is changed first. Then it expires at its own date plus the new retention.
 5. On each side, an arrival learns that it's already beaten, if a later-dated reading strictly beats it. Otherwise it learns the gap back from its own date to the latest unexpired reading that strictly beats it, or that it's a record.
 6. A reading is never called a record when an unexpired reading of any date beats it. Its gap is never negative, and never reaches back past a reading that beat it.
 7. A reading is out of order only if it's earlier than the newest accepted reading by more than the allowance. Telling the tracker the time uses none of the allowance.
 8. A refused reading changes nothing. If several reasons to refuse it apply, `:not_comparable` comes first, then `:out_of_order`, then `:expired`.
-9. The order of arrival makes no difference. The answers and the kept entries are those of a tracker with no allowance that was given the accepted readings sorted by date (those of one date in their order of arrival), and then told the same present.
-10. A tracker's retention and allowance never change, and its horizon never moves back. A late reading moves neither the present nor `newest`.
-11. A query takes time that's logarithmic in the length of a queue, and an add takes amortized constant time. A late reading may also take time for each kept entry that's dated after it, but not for the whole queue.
-12. A program from before there were allowances still compiles, and gets the same answers. So `Arrival` can't gain a field, which would break a pattern that takes one apart.
+9. The order of arrival makes no difference. The answers and the kept entries are those of a tracker with no allowance that was given the accepted readings sorted by date (those of one date in their order of arrival), and then told the same present. Any change of retention is made at the same present in both.
+10. A tracker's allowance never changes, its retention changes only when a caller sets it, and its horizon never moves back. A late reading moves neither the present nor `newest`.
+11. A query takes time that's logarithmic in the length of a queue, and an add takes amortized constant time. A late reading may also take time for each kept entry that's dated after it, but not for the whole queue. A change of retention may take time for each entry that it discards, but not for those that it keeps.
+12. A program from before there were allowances, or changes of retention, still compiles, and gets the same answers. So `Arrival` can't gain a field, which would break a pattern that takes one apart.
+13. A change of retention moves neither the present nor `newest`.
+14. A change of retention discards at once the readings that have expired under the new one, and no others.
+15. Setting the retention that a tracker already has changes nothing.
 
 ## Other rules
-The owner has decided these four:
+The owner has decided these five:
 - A time in the future is believed, and the caller checks it.
 - An extreme expires when it leaves the retention period, whichever window was asked about.
 - A reading that's beaten only by an earlier one of the same date is kept.
 - An arrival that only expired readings beat is a record since the start of the retention period.
+- `add` goes on reporting an already beaten reading as a gap of 0s, so that older programs still compile.
 
 The rest are ours:
 - A query from before the retention period is incomplete even if no reading has expired yet. A tracker that has never been given a time answers `:complete(none)` to every query.
 - The floats 0.0 and -0.0 tie, and infinities are ordinary values.
 - `expires_after` stops at the last Moment that there is.
+- A tracker that has never been given a time just takes a new retention.
