@@ -25,9 +25,11 @@ pub type Tracker<Value: Ordered + Copy + Owned, Payload: Copy + Owned = ()> {
   pub readonly retention: Retention,
   // How much earlier than `newest` a reading may be dated.
   pub readonly allowance: Allowance,
-  // The first moment of the retention period, which is `retention` before the present. Readings
-  // from before it have expired. In a new tracker, it's the earliest Moment that there is.
+  // The first moment of the retention period. Readings from before it have expired. It's
+  // `retention` before the present, except that it never moves back, so it's nearer for a while
+  // after the retention is made longer. In a new tracker, it's the earliest Moment that there is.
   pub readonly horizon: Moment,
+  present: Moment,
   // The latest date of any reading that was accepted.
   pub readonly newest: Moment?,
   highs: Queue<Value, Payload>,
@@ -116,6 +118,7 @@ pub fn Tracker.new(retention: Retention, allowance: Allowance = 0s) -> Tracker<V
     retention,
     allowance,
     horizon: earliest_moment,
+    present: earliest_moment,
     newest: none,
     highs: Queue.new(:high),
     lows: Queue.new(:low),
@@ -265,12 +268,21 @@ pub fn Tracker.advance(edit self, now: Moment) {
   claim @horizon == max(old @horizon, now - @retention)
   claim identical(@feed, old @feed) and @retention == old @retention
 
+  @present = max(@present, now)
   horizon = max(@horizon, now - @retention)
   proof lemmas.contenders_since(:high, by_date(@feed), @horizon, horizon)
   proof lemmas.contenders_since(:low, by_date(@feed), @horizon, horizon)
   @horizon = horizon
   @highs.discard_before(@horizon)
   @lows.discard_before(@horizon)
+}
+
+// Changes the retention, for the readings that are already held too. A shorter one discards what
+// has expired under it at once. A longer one can't bring back what has expired, so `horizon` stays
+// where it is until the present is that far past it.
+pub fn Tracker.set_retention(edit self, retention: Retention) {
+  @retention = retention
+  @advance(@present)
 }
 
 // The highest reading at or after `since`, found in logarithmic time. A tie goes to the newest.

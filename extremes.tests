@@ -350,3 +350,122 @@ test "a late reading that only expired ones beat is a record" {
   tracker.advance(second(161))
   expect tracker.add_with_standings(second(101), 5, ()).high == :record
 }
+
+test "a shorter retention discards what has expired under it at once" {
+  var tracker = lenient([(100, 90), (130, 40), (150, 20)])
+  expect tracker.entry_count() == 4
+
+  tracker.set_retention(30s)
+  expect tracker.retention == 30s and tracker.entry_count() == 3
+  expect tracker.high_since(second(120)) == :complete(extreme_of(40, at: 130, expires_after: 160))
+  expect tracker.high_since(second(100)) is :incomplete(some(high)) and high.value == 40
+}
+
+fn extreme_of(value: Int, at: Int, expires_after: Int) -> Extreme<Int> {
+  Extreme { at: second(at), value, payload: (), expires_after: second(expires_after) }
+}
+
+test "a shortened retention period includes both of its ends, and may be zero" {
+  var tracker = lenient([(100, 90), (130, 40), (150, 20)])
+  tracker.set_retention(20s)
+  expect tracker.high_since(second(130)) == :complete(extreme_of(40, at: 130, expires_after: 150))
+
+  tracker.set_retention(20s - 1us)
+  expect tracker.high_since(second(130)) is :incomplete(some(high)) and high.value == 20
+  expect tracker.entry_count() == 2
+
+  tracker.set_retention(0s)
+  expect tracker.high_since(second(150)) == :complete(extreme_of(20, at: 150, expires_after: 150))
+}
+
+test "a longer retention keeps the readings that are already held for longer" {
+  var tracker = lenient([(100, 90), (130, 40)])
+  tracker.set_retention(300s)
+  peak = extreme_of(90, at: 100, expires_after: 400)
+  expect tracker.high_since(second(100)) == :complete(peak)
+
+  tracker.advance(second(400))
+  expect tracker.high_since(second(100)) == :complete(peak)
+  tracker.advance(second(401))
+  expect tracker.high_since(second(100)) is :incomplete(some(high)) and high.value == 40
+}
+
+test "a longer retention doesn't hide that a peak has already expired" {
+  var tracker = lenient([(100, 90), (170, 40)])
+  tracker.set_retention(300s)
+  rest = extreme_of(40, at: 170, expires_after: 470)
+  expect tracker.high_since(second(100)) == :incomplete(rest)
+  expect tracker.high_since(second(110)) == :complete(rest)
+
+  // The period grows until it has its new length, and only then does its start move.
+  for (now, horizon) in [(200, 110), (410, 110), (411, 111)] {
+    tracker.advance(second(now))
+    expect tracker.horizon == second(horizon)
+  }
+}
+
+test "undoing a shorter retention brings back neither its readings nor their times" {
+  var tracker = lenient([(97, 90), (100, 10)])
+  tracker.set_retention(2s)
+  tracker.set_retention(60s)
+  expect tracker.high_since(second(97)) is :incomplete(some(high)) and high.value == 10
+
+  // If this were accepted, it would be called a record, though the 90 beat it.
+  expect tracker.add(second(97), 50, ()) fails :expired
+  tracker.add(second(98), 50, ())
+}
+
+test "an arrival looks back by the new retention" {
+  var tracker = lenient([(100, 90)])
+  tracker.set_retention(300s)
+  expect tracker.add_with_standings(second(380), 50, ()).high == :gap(280s)
+
+  tracker.set_retention(100s)
+  expect tracker.add_with_standings(second(381), 60, ())
+    == Standings { high: :record, low: :gap(1s) }
+}
+
+test "a late reading expires by the new retention, and the allowance is as it was" {
+  var tracker = lenient([(100, 10)])
+  tracker.set_retention(2s)
+  tracker.add(second(98), 10, ())
+  expect tracker.add(second(97), 10, ()) fails :expired
+  expect tracker.add(second(94), 10, ()) fails :out_of_order
+  expect tracker.allowance == 5s and tracker.newest == second(100)
+}
+
+test "a second change of retention counts back from the same present" {
+  var tracker = lenient([(100, 90), (130, 40)])
+  tracker.advance(second(140))
+  tracker.set_retention(each(300s, Duration.from_seconds(Int.max_value())))
+  tracker.set_retention(25s)
+  expect tracker.high_since(second(115)) == :complete(extreme_of(40, at: 130, expires_after: 155))
+  expect tracker.high_since(second(114)) is :incomplete(_)
+}
+
+test "a tracker that has never been given a time just takes the new retention" {
+  var tracker = lenient([])
+  tracker.set_retention(10s)
+  expect tracker.high_since(each(second(0), earliest_moment)) is :complete(none)
+
+  tracker.add(second(100), 5, ())
+  expect tracker.high_since(second(90)) is :complete(_)
+  expect tracker.high_since(second(89)) is :incomplete(_)
+}
+
+fn can_set(retention: Duration) -> Bool {
+  tasks.isolated(() => {
+    var tracker = lenient([(100, 5)]) catch _ { panic("the reading is valid") }
+    tracker.set_retention(retention)
+  }) catch tasks.StopReport(_) {
+    return false
+  }
+
+  true
+}
+
+test "setting a negative retention panics" {
+  expect can_set(0s)
+  sim.allow_panics(1)
+  expect not can_set(-1us)
+}
