@@ -6,7 +6,16 @@ import random
 
 // The rows are in order of arrival.
 data Row { at: Int, value: Int }
-type Model { retention: Int, allowance: Int, now: Int = 0, rows: List<Row> = [] }
+
+type Model {
+  retention: Int,
+  allowance: Int,
+  now: Int = 0,
+  rows: List<Row> = [],
+  replaced: List<ReplacedRetention> = [],
+}
+
+data ReplacedRetention { retention: Int, until: Int }
 
 // Multiplying by one of these makes the more extreme value the greater one.
 const high = 1
@@ -14,7 +23,10 @@ const low = -1
 
 fn moment(micros: Int) -> Moment { Moment.epoch() + micros * 1us }
 
-fn Model.has_expired(self, at: Int) -> Bool { @now - at > @retention }
+// What expired under an earlier retention stays expired.
+fn Model.has_expired(self, at: Int) -> Bool {
+  @now - at > @retention or @replaced.any(earlier => earlier.until - at > earlier.retention)
+}
 
 fn Model.refusal(self, at: Int) -> Refusal? {
   if @rows.any(row => row.at - at > @allowance) { return :out_of_order }
@@ -107,6 +119,12 @@ fn Pair.advance(edit self, now: Int) {
   @model.now = max(@model.now, now)
 }
 
+fn Pair.set_retention(edit self, retention: Int) {
+  @tracker.set_retention(retention * 1us)
+  @model.replaced.push(ReplacedRetention { retention: @model.retention, until: @model.now })
+  @model.retention = retention
+}
+
 // Asks about every time from just before the retention period to just after the present.
 fn Pair.expect_agreement(self) {
   for since in @model.now - @model.retention - 2..=@model.now + 1 {
@@ -116,6 +134,8 @@ fn Pair.expect_agreement(self) {
 
   expect @tracker.entry_count() == @model.contender_count(high) + @model.contender_count(low)
   expect @tracker.newest == @model.rows.map(row => moment(row.at)).max()
+  expect @tracker.retention == @model.retention * 1us
+  expect @tracker.allowance == @model.allowance * 1us
 }
 
 // The ranges are small so that ties, shared times and exact expiries are common. An Offset is from
@@ -125,12 +145,29 @@ type Level = Int where 0 <= it <= 5
 type ShortRetention = Int where 0 <= it <= 20
 type Step = add(Offset, Level) | advance(Offset)
 
+fn Pair.play(edit self, step: Step) {
+  match step {
+    :add(offset, value) => @add(Row { at: @model.now + offset, value })
+    :advance(offset) => @advance(@model.now + offset)
+  }
+}
+
 test "a tracker agrees with a scan after every step" (retention: ShortRetention, steps: [Step]) {
   var pair = Pair.new(retention, each(0, 1, 2, 30))
   for step in steps {
-    match step {
-      :add(offset, value) => pair.add(Row { at: pair.model.now + offset, value })
-      :advance(offset) => pair.advance(pair.model.now + offset)
+    pair.play(step)
+    pair.expect_agreement()
+  }
+}
+
+type Action = play(Step) | set_retention(ShortRetention)
+
+test "a tracker agrees with a scan as its retention changes" (actions: [Action]) {
+  var pair = Pair.new(10, each(0, 2, 30))
+  for action in actions {
+    match action {
+      :play(step) => pair.play(step)
+      :set_retention(retention) => pair.set_retention(retention)
     }
 
     pair.expect_agreement()
@@ -159,6 +196,17 @@ test "a tracker agrees with a scan over a long walk whose readings are delayed" 
   }
 }
 
+test "a tracker agrees with a scan over a long, delayed walk whose retention changes" {
+  drift = each(-3, 0, 3)
+  var pair = Pair.new(200, allowance: 20), rng = random.new(7)
+  for count in 1..=1000 {
+    at = count - rng.below(25)
+    pair.add(Row { at, value: drift * at + rng.below(11) })
+    if count % 100 == 50 { pair.set_retention([10, 200, 60, 0, 150][count / 100 % 5]) }
+    if count % 50 == 0 { pair.expect_agreement() }
+  }
+}
+
 // This needs no model. A reading's payload is the number of its step.
 test "the order of arrival makes no difference" (retention: ShortRetention, steps: [Step]) {
   var tracker = Tracker<Int, Int>.new(retention * 1us, each(1us, 2us, 30us))
@@ -184,9 +232,46 @@ test "the order of arrival makes no difference" (retention: ShortRetention, step
   }
 
   in_order.advance(moment(now))
-  expect tracker.entry_count() == in_order.entry_count()
-  for since in now - retention - 2..=now + 1 {
-    expect tracker.high_since(moment(since)) == in_order.high_since(moment(since))
-    expect tracker.low_since(moment(since)) == in_order.low_since(moment(since))
+  expect_same_answers(tracker, in_order, now)
+}
+
+test "the order of arrival makes no difference as the retention changes" (actions: [Action]) {
+  var tracker = Tracker<Int, Int>.new(10us, allowance: 30us)
+  var in_order = Tracker<Int, Int>.new(10us)
+  var accepted = List<(Int, Int, Action)>(), now = 0
+  tracker.advance(moment(now))
+  for number, action in actions {
+    match action {
+      :play(:add(offset, value)) => {
+        _ = tracker.add(moment(now + offset), value, number) catch _ { continue }
+        accepted.push((now + offset, number, action))
+        now += max(offset, 0)
+      }
+      :play(:advance(offset)) => {
+        tracker.advance(moment(now + offset))
+        now += max(offset, 0)
+      }
+      :set_retention(retention) => {
+        tracker.set_retention(retention * 1us)
+        accepted.push((now, number, action))
+      }
+    }
+  }
+
+  for (at, number, action) in accepted.sorted_by(entry => entry.0) {
+    in_order.advance(moment(at))
+    if action is :play(:add(_, value)) { in_order.add(moment(at), value, number) }
+    if action is :set_retention(retention) { in_order.set_retention(retention * 1us) }
+  }
+
+  in_order.advance(moment(now))
+  expect_same_answers(tracker, in_order, now)
+}
+
+fn expect_same_answers(tracker: Tracker<Int, Int>, other: Tracker<Int, Int>, now: Int) {
+  expect tracker.entry_count() == other.entry_count()
+  for since in now - tracker.retention.micros() - 2..=now + 1 {
+    expect tracker.high_since(moment(since)) == other.high_since(moment(since))
+    expect tracker.low_since(moment(since)) == other.low_since(moment(since))
   }
 }
