@@ -59,6 +59,9 @@ check 'add_ties(1000)' $constant
 check 'idle(1000)' $constant
 check_amortized 'spike()'
 check_amortized 'go_quiet()'
+check 'shorten(200)' $constant
+check 'lengthen_and_undo(1000)' $constant
+check_amortized 'retain(feed.size / 4)'
 
 # This allowance covers the whole queue, so it isn't what limits the work.
 allowance=24h

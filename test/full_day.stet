@@ -68,8 +68,30 @@ fn check_delays() {
   }
 }
 
+// Cutting a day's steady fall down to an hour leaves the extremes of that hour as they were.
+fn check_cut() {
+  day_count = retention / interval
+  var tracker = Tracker<Int, Int>.new(retention)
+  for number in 0..day_count { tracker.add(time_of(number), -number, number) }
+
+  before = recent_values(tracker, time_of(day_count - 1))
+  tracker.set_retention(1h)
+  if tracker.entry_count() != 360_002 { panic("the cut left {tracker.entry_count()} entries") }
+  if recent_values(tracker, time_of(day_count - 1)) != before { panic("the cut changed a value") }
+}
+
+// The high and the low for the last minute, and for the last hour.
+fn recent_values(tracker: Tracker<Int, Int>, now: Moment) -> List<(Int, Int)> {
+  [1m, 1h].map(window => {
+    :complete(some(high)) = tracker.high_since(now - window) else panic("there's no {window} high")
+    :complete(some(low)) = tracker.low_since(now - window) else panic("there's no {window} low")
+    (high.value, low.value)
+  })
+}
+
 fn main() {
   check_trend(-1)
   check_trend(1)
   check_delays()
+  check_cut()
 }

@@ -79,6 +79,26 @@ fn Feed.go_quiet(edit self) {
   @tracker.advance(time_of(@count))
 }
 
+// Shortens the retention by one reading at a time, so each change discards one entry.
+fn Feed.shorten(edit self, count: Int) {
+  for _ in 0..count { @retain(@size - 1) }
+}
+
+// Makes the changes of retention that discard nothing.
+fn Feed.lengthen_and_undo(edit self, count: Int) {
+  retention = @tracker.retention
+  for _ in 0..count {
+    @tracker.set_retention(retention)
+    @tracker.set_retention(retention * 2)
+    @tracker.set_retention(retention)
+  }
+}
+
+fn Feed.retain(edit self, size: Int) {
+  @size = size
+  @tracker.set_retention((size - 1) * interval)
+}
+
 // Asks the long queue about windows that start evenly across the retention period. The first
 // reading of each is its extreme.
 fn Feed.ask_across(self, count: Int) {
@@ -138,6 +158,13 @@ test "a late reading doesn't move the later entries again for each one that it d
   var feed = Feed.full(each(Trend.all), 300_000, allowance: 24h)
   feed.late_spike()
   expect feed.tracker.entry_count() == 1 + 150_000 + 1
+}
+
+test "a change of retention doesn't walk the entries that it keeps" {
+  var feed = Feed.full(each(Trend.all), 300_000)
+  feed.lengthen_and_undo(100_000)
+  feed.shorten(200_000)
+  expect feed.tracker.entry_count() == 100_000 + 1
 }
 
 // An `expect` allocates, so the helpers that this calls have none.
