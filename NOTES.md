@@ -35,3 +35,4 @@ The rest are ours:
 - The floats 0.0 and -0.0 tie, and infinities are ordinary values.
 - `expires_after` stops at the last Moment that there is.
 - A tracker that has never been given a time just takes a new retention.
+- A queue gives back its spare memory when one change of retention discards more than half of its entries. After a smaller cut it keeps that memory, since freeing it would take time for the entries that are kept.

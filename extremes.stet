@@ -280,9 +280,16 @@ pub fn Tracker.advance(edit self, now: Moment) {
 // Changes the retention, for the readings that are already held too. A shorter one discards what
 // has expired under it at once. A longer one can't bring back what has expired, so `horizon` stays
 // where it is until the present is that far past it.
+//
+// It takes time only for the entries that it discards. A queue that loses most of its entries gives
+// back its spare memory.
 pub fn Tracker.set_retention(edit self, retention: Retention) {
+  high_count = @highs.readings.size
+  low_count = @lows.readings.size
   @retention = retention
   @advance(@present)
+  @highs.shrink_if_halved(high_count)
+  @lows.shrink_if_halved(low_count)
 }
 
 // The highest reading at or after `since`, found in logarithmic time. A tie goes to the newest.

@@ -148,6 +148,15 @@ pub fn Queue.discard_before(edit self, horizon: Moment) {
   }
 }
 
+// Frees the spare memory, if most of the entries that the queue had are gone. That moves the rest,
+// so it takes less time than discarding did.
+pub fn Queue.shrink_if_halved(edit self, former_size: Size) {
+  if former_size - @readings.size > @readings.size {
+    @readings.shrink_to_fit()
+    @set_aside.shrink_to_fit()
+  }
+}
+
 pub fn Queue.extreme_since(self, since: Moment) -> read Reading<Value, Payload>? {
   claim if @is_monotonic() {
     identical(result, those_since(@readings.items(), since).first())

@@ -184,3 +184,15 @@ test "a late reading needs no more memory than an earlier one that was as late" 
   feed.add_late(1)
   expect sim.bytes_allocated(() => feed.add_late(10_000)) == 0
 }
+
+// A test can't see memory being freed, but it can see the queue ask for it again.
+test "a queue gives back its memory only if a change of retention discards most of it" {
+  (kept, is_freed) = each((1000, false), (500, false), (499, true), (1, true))
+  var feed = Feed.full(each(Trend.all), 1000)
+  feed.retain(kept)
+  feed.ask_across(kept)
+
+  feed.retain(1000)
+  expect (sim.bytes_allocated(() => feed.add_more(1000)) > 0) == is_freed
+  feed.ask_across(1000)
+}
