@@ -47,21 +47,25 @@ pub type Tracker<Value: Ordered + Copy + Owned, Payload: Copy + Owned = ()> {
   // The other fields agree with the feed, so a reading that isn't late belongs at the back of each
   // queue, and one that is can't move the horizon.
   claim is_valid_feed(by_date(@feed)) and @newest == by_date(@feed).last()?.at
-  claim if @newest is some(newest) { @horizon >= newest - @retention }
+  claim if @newest is some(newest) { newest <= @present }
+  claim @present - @retention <= @horizon <= @present
   claim @highs.set_aside.size == 0 and @lows.set_aside.size == 0
   claim @highs.side == :high and @lows.side == :low
   claim every kept in @highs.readings.items() { @newest is some(newest) and kept.at <= newest }
   claim every kept in @lows.readings.items() { @newest is some(newest) and kept.at <= newest }
 
   // The other claims are only as good as the feed and the retention period, so no `edit self`
-  // method may forget a reading, bring back one that expired, or move an `expires_after`.
+  // method may forget a reading, bring back one that expired, or turn back the present. Only
+  // `set_retention` may move an `expires_after`.
   claim every method {
     @feed.size >= (old @feed).size
       and identical(@feed[..(old @feed).size], old @feed)
       and @horizon >= old @horizon
-      and @retention == old @retention
+      and @present >= old @present
       and @allowance == old @allowance
   }
+
+  claim every method except [set_retention] { @retention == old @retention }
 
 // A reading that's the highest or the lowest since some time.
 pub data Extreme<Value, Payload = ()> {
@@ -112,7 +116,7 @@ Refusal is Shown {
 // With no allowance, readings have to be added in order of date.
 pub fn Tracker.new(retention: Retention, allowance: Allowance = 0s) -> Tracker<Value, Payload> {
   claim result.feed.is_empty() and result.retention == retention and result.allowance == allowance
-  claim every moment: Moment { result.horizon <= moment }
+  claim every moment: Moment { result.horizon <= moment and result.present <= moment }
 
   Tracker {
     retention,
@@ -160,12 +164,13 @@ pub fn Tracker.add(
   }
 
   claim if succeeds { @horizon == max(old @horizon, at - @retention) }
+  claim if succeeds { @present == max(old @present, at) }
   claim @retention == old @retention
 
   // A late reading moves neither the present nor the newest reading's time.
   claim if succeeds {
     if old @newest is some(newest) and at < newest {
-      @newest == newest and @horizon == old @horizon
+      @newest == newest and @horizon == old @horizon and @present == old @present
     } else {
       @newest == at
     }
@@ -220,12 +225,13 @@ pub fn Tracker.add_with_standings(
   }
 
   claim if succeeds { @horizon == max(old @horizon, at - @retention) }
+  claim if succeeds { @present == max(old @present, at) }
   claim @retention == old @retention
 
   // A late reading moves neither the present nor the newest reading's time.
   claim if succeeds {
     if old @newest is some(newest) and at < newest {
-      @newest == newest and @horizon == old @horizon
+      @newest == newest and @horizon == old @horizon and @present == old @present
     } else {
       @newest == at
     }
@@ -265,7 +271,7 @@ fn Tracker.refusal(self, at: Moment, value: Value) -> Refusal? {
 // Lets time pass with no reading, and discards what has expired by `now`. A time before the present
 // changes nothing. Readings from before `now` can still be added, since a feed may lag the clock.
 pub fn Tracker.advance(edit self, now: Moment) {
-  claim @horizon == max(old @horizon, now - @retention)
+  claim @horizon == max(old @horizon, now - @retention) and @present == max(old @present, now)
   claim identical(@feed, old @feed) and @retention == old @retention
 
   @present = max(@present, now)
@@ -284,12 +290,17 @@ pub fn Tracker.advance(edit self, now: Moment) {
 // It takes time only for the entries that it discards. A queue that loses most of its entries gives
 // back its spare memory.
 pub fn Tracker.set_retention(edit self, retention: Retention) {
-  high_count = @highs.readings.size
-  low_count = @lows.readings.size
+  claim @retention == retention and @horizon == max(old @horizon, @present - retention)
+  claim @present == old @present and @newest == old @newest and identical(@feed, old @feed)
+  claim if retention == old @retention { identical(self, old self) }
+
+  horizon = max(@horizon, @present - retention)
+  proof lemmas.contenders_since(:high, by_date(@feed), @horizon, horizon)
+  proof lemmas.contenders_since(:low, by_date(@feed), @horizon, horizon)
   @retention = retention
-  @advance(@present)
-  @highs.shrink_if_halved(high_count)
-  @lows.shrink_if_halved(low_count)
+  @horizon = horizon
+  @highs.cut_before(@horizon)
+  @lows.cut_before(@horizon)
 }
 
 // The highest reading at or after `since`, found in logarithmic time. A tie goes to the newest.
@@ -381,3 +392,6 @@ internal spec fn Tracker.all_readings(self) -> [Reading<Value, Payload>] { @feed
 internal spec fn Tracker.entries(self, side: Side) -> [Reading<Value, Payload>] {
   if side == :high { @highs.readings.items() } else { @lows.readings.items() }
 }
+
+// The latest time that the tracker has accepted, for use in claims.
+internal spec fn Tracker.latest_time(self) -> Moment { @present }

@@ -1,6 +1,6 @@
 // This file is only here for its proofs, and the package's users can't import it.
 
-import ./extremes { Arrival, Extreme, Standing, Standings, Tracker }
+import ./extremes { Answer, Arrival, Extreme, Retention, Standing, Standings, Tracker }
 import ./lemmas
 import ./readings { Reading, Side }
 import ./rules { by_date, scan }
@@ -43,10 +43,65 @@ fn ask<Value: Ordered + Copy + Owned, Payload: Copy + Owned>(
   side: Side,
   since: Moment,
 ) -> Extreme<Value, Payload>? {
-  answer = if side == :high { tracker.high_since(since) } else { tracker.low_since(since) }
-  match answer {
+  match answer_on(tracker, side, since) {
     :complete(found) | :incomplete(found) => found
   }
+}
+
+fn answer_on<Value: Ordered + Copy + Owned, Payload: Copy + Owned>(
+  tracker: Tracker<Value, Payload>,
+  side: Side,
+  since: Moment,
+) -> Answer<Value, Payload> {
+  if side == :high { tracker.high_since(since) } else { tracker.low_since(since) }
+}
+
+// A change of retention loses no entry that's within the new retention, and keeps none that's
+// outside it or makes one up. This uses none of the terms in rules.stet.
+fn change_retention<Value: Ordered + Copy + Owned, Payload: Copy + Owned>(
+  edit tracker: Tracker<Value, Payload>,
+  side: Side,
+  retention: Retention,
+) {
+  spec present = old tracker.latest_time()
+
+  claim identical(
+    tracker.entries(side),
+    (old tracker.entries(side)).filter(entry => present - entry.at <= retention),
+  )
+
+  proof lemmas.contenders_since(
+    side,
+    by_date(tracker.all_readings()),
+    tracker.horizon,
+    tracker.latest_time() - retention,
+  )
+  tracker.set_retention(retention)
+}
+
+// A change of retention blanks no panel that fits within the new one: its extreme is the same
+// reading, with a new expiry. And it never makes an incomplete answer pass for a complete one.
+fn ask_across_a_change<Value: Ordered + Copy + Owned, Payload: Copy + Owned>(
+  edit tracker: Tracker<Value, Payload>,
+  side: Side,
+  since: Moment,
+  retention: Retention,
+) -> (Answer<Value, Payload>, Answer<Value, Payload>) {
+  claim match result.0 {
+    :complete(found) => if tracker.latest_time() - since <= retention {
+      result.1 is :complete(after) and identical(after, found.map(extreme => Extreme {
+        ..extreme,
+        expires_after: extreme.at + retention,
+      }))
+    } else {
+      result.1 is :incomplete(_)
+    }
+    :incomplete(_) => result.1 is :incomplete(_)
+  }
+
+  before = answer_on(tracker, side, since)
+  tracker.set_retention(retention)
+  (before, answer_on(tracker, side, since))
 }
 
 // An arrival never overlooks an unexpired reading that beat it, as in "the warmest in an hour" when
@@ -154,13 +209,19 @@ proof fn standing_is_honest<Value: Ordered + Copy, Payload: Copy>(
 
 // The order of arrival makes no difference. A tracker with no allowance accepts the same readings
 // sorted by date, and once it's told the same present, it has the same entries and answers.
+//
+// `period` is the length of the retention period. That's the retention, unless the period is still
+// growing into a longer one.
 fn replay_in_order<Value: Ordered + Copy + Owned, Payload: Copy + Owned>(
   tracker: Tracker<Value, Payload>,
   sorted: [Reading<Value, Payload>],
   present: Moment,
+  period: Retention,
 ) -> Tracker<Value, Payload> {
+  spec is_growing = period < tracker.retention and present == tracker.latest_time()
   spec is_replay = identical(sorted, by_date(tracker.all_readings()))
-    and tracker.horizon == present - tracker.retention
+    and tracker.horizon == present - period
+    and (period == tracker.retention or is_growing)
 
   claim if is_replay {
     succeeds
@@ -172,7 +233,7 @@ fn replay_in_order<Value: Ordered + Copy + Owned, Payload: Copy + Owned>(
       }
   }
 
-  var in_order = Tracker<Value, Payload>.new(tracker.retention)
+  var in_order = Tracker<Value, Payload>.new(period)
   for count, reading in sorted {
     invariant identical(in_order.all_readings(), sorted[..count])
     invariant if is_replay {
@@ -184,6 +245,7 @@ fn replay_in_order<Value: Ordered + Copy + Owned, Payload: Copy + Owned>(
   }
 
   in_order.advance(present)
+  in_order.set_retention(tracker.retention)
   proof if is_replay { lemmas.by_date_leaves_a_sorted_feed(sorted) }
   in_order
 }
@@ -216,20 +278,24 @@ fn call_everything<Value: Ordered + Copy + Owned, Payload: Copy + Owned>(
   at: Moment,
   value: Value,
   payload: Payload,
+  retention: Retention,
 ) {
   claim never panics
   claim terminates
 
-  _ = Tracker<Value, Payload>.new(tracker.retention)
+  _ = Tracker<Value, Payload>.new(retention)
   tracker.add(at, value, payload)
   tracker.advance(at)
+  tracker.set_retention(retention)
   _ = tracker.high_since(at)
   _ = tracker.low_since(at)
   _ = tracker.entry_count()
   _ = ask_before_and_after(edit tracker, :high, at, at)
+  change_retention(edit tracker, :high, retention)
+  _ = ask_across_a_change(edit tracker, :high, at, retention)
   _ = announce(edit tracker, at, value, payload)
   _ = announce_standings(edit tracker, at, value, payload)
-  _ = replay_in_order(tracker, [Reading { at, value, payload }], at)
+  _ = replay_in_order(tracker, [Reading { at, value, payload }], at, retention)
   _ = show(tracker, :high, at)
 
   // No other proof needs this lemma, so it's cited here to have it proved for each type.
@@ -239,23 +305,45 @@ fn call_everything<Value: Ordered + Copy + Owned, Payload: Copy + Owned>(
   }
 }
 
-pub fn with_ints(edit tracker: Tracker<Int, Int>, at: Moment, value: Int, payload: Int) {
-  call_everything(edit tracker, at, value, payload)
+pub fn with_ints(
+  edit tracker: Tracker<Int, Int>,
+  at: Moment,
+  value: Int,
+  payload: Int,
+  retention: Retention,
+) {
+  call_everything(edit tracker, at, value, payload, retention)
 }
 
-pub fn with_floats(edit tracker: Tracker<F64, Text>, at: Moment, value: F64, payload: Text) {
-  call_everything(edit tracker, at, value, payload)
+pub fn with_floats(
+  edit tracker: Tracker<F64, Text>,
+  at: Moment,
+  value: F64,
+  payload: Text,
+  retention: Retention,
+) {
+  call_everything(edit tracker, at, value, payload, retention)
 }
 
-pub fn with_texts(edit tracker: Tracker<Text>, at: Moment, value: Text) {
-  call_everything(edit tracker, at, value, ())
+pub fn with_texts(edit tracker: Tracker<Text>, at: Moment, value: Text, retention: Retention) {
+  call_everything(edit tracker, at, value, (), retention)
 }
 
-pub fn with_lists(edit tracker: Tracker<List<Int>>, at: Moment, value: List<Int>) {
-  call_everything(edit tracker, at, value, ())
+pub fn with_lists(
+  edit tracker: Tracker<List<Int>>,
+  at: Moment,
+  value: List<Int>,
+  retention: Retention,
+) {
+  call_everything(edit tracker, at, value, (), retention)
 }
 
 // A pair can hold a NaN without being one.
-pub fn with_pairs(edit tracker: Tracker<(Int, F64)>, at: Moment, value: (Int, F64)) {
-  call_everything(edit tracker, at, value, ())
+pub fn with_pairs(
+  edit tracker: Tracker<(Int, F64)>,
+  at: Moment,
+  value: (Int, F64),
+  retention: Retention,
+) {
+  call_everything(edit tracker, at, value, (), retention)
 }

@@ -148,9 +148,15 @@ pub fn Queue.discard_before(edit self, horizon: Moment) {
   }
 }
 
-// Frees the spare memory, if most of the entries that the queue had are gone. That moves the rest,
-// so it takes less time than discarding did.
-pub fn Queue.shrink_if_halved(edit self, former_size: Size) {
+// Does what `discard_before` does, and frees the spare memory if most of the entries go. Freeing it
+// moves the rest, so it would cost too much if they were the greater part.
+pub fn Queue.cut_before(edit self, horizon: Moment) {
+  claim if (old self).is_monotonic() {
+    identical(@readings.items(), those_since(old @readings.items(), horizon)) and @is_monotonic()
+  }
+
+  former_size = @readings.size
+  @discard_before(horizon)
   if former_size - @readings.size > @readings.size {
     @readings.shrink_to_fit()
     @set_aside.shrink_to_fit()
