@@ -1,6 +1,6 @@
 # extremes
 
-A Stet package that answers the highest and lowest value since any recent moment, and says when each will expire. One tracker serves the last minute, hour and day from one pair of monotonic queues, and discards each reading as soon as it expires or a later one equals or beats it. Readings may arrive late, by up to an allowance that you choose.
+A Stet package that answers the highest and lowest value since any recent moment, and says when each will expire. One tracker serves the last minute, hour and day from one pair of monotonic queues, and discards each reading as soon as it expires or a later one equals or beats it. Readings may arrive late, by up to an allowance that you choose, and the retention can be changed while the tracker runs.
 
 ## Using it
 Add this folder to your project with `stet add DIR local/extremes`.
@@ -49,6 +49,10 @@ fn main() {
       :incomplete(_) => "That's too long ago to be sure"
     })
   }
+
+  // Change the retention at any time. A shorter one discards what has expired under it at once.
+  temperatures.set_retention(1h)
+  Console.print("The last hour takes {temperatures.entry_count()} entries")
 }
 ```
 ```text
@@ -62,6 +66,7 @@ The porch is the warmest in 179 minutes
 24.5 on the porch
 31.5 on the roof
 That's too long ago to be sure
+The last hour takes 4 entries
 ```
 
 demo/main.stet is a small dashboard that's fed by three delayed sources. Build and run it with `stet build demo/main.stet -o tmp/demo && tmp/demo`.
@@ -73,14 +78,16 @@ demo/main.stet is a small dashboard that's fed by three delayed sources. Build a
 | `add_with_standings(at, value, payload)` | Does the same, but returns `Standings`, which tells that case apart from a gap of zero. Its `high` and `low` are each `:already_beaten`, `:gap(duration)` or `:record`. |
 | `high_since(time)`, `low_since(time)` | Return the extreme at or after that time, as `:complete(found)` or `:incomplete(found)`. An incomplete answer covers just the retention period. `found` is none, or an `Extreme` with `at`, `value`, `payload` and `expires_after`. |
 | `advance(now)` | Lets time pass with no reading, and discards what has expired. |
+| `set_retention(retention)` | Changes the retention, and discards what has expired under the new one. Each reading that's still held now expires at its own date plus the new retention. |
 | `horizon` | The earliest time for which a query is complete. |
-| `retention`, `allowance` | What the tracker was made with. |
+| `retention`, `allowance` | The current retention, and the allowance that the tracker was made with. |
 | `newest` | The latest date of any accepted reading. |
 | `entry_count()` | How many entries the two queues hold. |
 
-- **The present** is the latest time that `add` or `advance` has accepted. The retention period starts `retention` before it, and includes both ends.
-- **`expires_after`** is the last moment at which an extreme is in the retention period. It leaves a shorter window after `at + window`.
-- **An arrival looks back as far as `horizon`.** So none means a record for `at - horizon`, which is less than `retention` if the reading lags behind `advance`.
+- **The present** is the latest time that `add` or `advance` has accepted. The retention period starts at `horizon`, which is normally `retention` before it, and includes both ends.
+- **A longer retention fills up as time passes.** What has expired is gone, so `horizon` never moves back. It stays where it is until the present is the new retention past it. Go from a day to a week, and a query for the last week is incomplete for six more days, though it finds all that's held. A reading from before `horizon` is still refused.
+- **`expires_after`** is the last moment at which an extreme is in the retention period, unless the retention is changed first. It leaves a shorter window after `at + window`.
+- **An arrival looks back as far as `horizon`.** So none means a record for `at - horizon`, which is less than `retention` if the reading lags behind `advance`, or a longer retention is still filling up.
 - **`add` fails** with `:out_of_order` for a reading that's earlier than `newest` by more than the allowance, `:expired` for one from before the retention period, and `:not_comparable` for a value that is or holds a NaN. Readings may lag behind `advance`.
 - **A late reading** is one that's dated before `newest`. It counts at once, at its own date, and expires by that date. It moves neither the present nor `newest`. In ties and in discarding, "newest" and "later" go by date.
 - **Readings may share a time.** The one that's added last counts as the later. So a falling run with one timestamp is kept whole, though only its first reading can be a high.
@@ -97,7 +104,7 @@ The allowance is how far one reading can be overtaken by another. So **take the 
 - **Recent answers can still change.** A late reading can alter the answer for any window that it falls in, even a complete one, and can beat a reading that was already called a record.
 
 ## Cost
-An add takes amortized constant time, and a query is a binary search. A late reading also takes time for each kept entry that's dated after it. bench/main.stet retains a day of Ints at 100 readings a second:
+An add takes amortized constant time, and a query is a binary search. A late reading also takes time for each kept entry that's dated after it. A change of retention takes time only for the entries that it discards. bench/main.stet retains a day of Ints at 100 readings a second:
 
 | Values | Entries held | An add | A query |
 |-|-:|-:|-:|
@@ -105,30 +112,34 @@ An add takes amortized constant time, and a query is a binary search. A late rea
 | A steady fall, which is the worst case | 8.6 million, with a peak of 400 MB | 20 ns | 1.4 µs |
 | The same, with each 200 ms of it arriving backwards | 8.6 million | 100 ns | |
 
-A queue keeps the memory of its largest size, and reuses it. It also keeps room for the most entries that a late reading has had to pass.
+A queue keeps the memory of its largest size, and reuses it. It also keeps room for the most entries that a late reading has had to pass. It gives both back when one change of retention discards more than half of its entries, so cutting that worst case from a day to an hour leaves about 10 MB.
 
 ## What's proved
+The retention period here is the one that starts at `horizon`.
+
 - Within the retention period, an answer is what a scan of every accepted reading finds, with its payload, and a tie goes to the newest.
 - An answer never shows a reading that wasn't added, has expired, is from before the window or is tied by a newer one.
 - An answer is marked incomplete exactly when the query reaches back past the retention period. A complete one never misses a higher or lower reading that was accepted.
 - Each queue keeps a reading until it expires or a later one equals or beats it, and no longer.
-- If nothing else arrives, an extreme stays the answer to its query up to `expires_after`, and is gone after that.
+- If nothing else arrives and the retention isn't changed, an extreme stays the answer to its query up to `expires_after`, and is gone after that.
 - An arrival learns that it's already beaten if a later-dated reading beats it. Otherwise it learns the gap back to the latest unexpired reading that beats it, or that it's a record. It's never called a record when an unexpired reading of any date beats it. Its gap is never negative, and never reaches back past a reading that beat it.
-- The order of arrival makes no difference. A tracker with no allowance accepts the same readings sorted by date, with those of one date in their order of arrival. Once it's told the same present, it has the same entries, highs and lows.
-- A late reading moves neither `horizon` nor `newest`.
+- The order of arrival makes no difference. A tracker with no allowance accepts the same readings sorted by date, with those of one date in their order of arrival. Once it's told the same present, it has the same entries, highs and lows. While a longer retention is filling up, that tracker starts with the period's length so far as its retention, and is given the longer one last.
+- A late reading moves neither the present, `horizon` nor `newest`.
+- A change of retention moves neither the present nor `newest`, and discards just the entries that are further before the present than the new retention. Setting the retention that a tracker already has changes nothing.
+- After a change, a query that was complete and is within the new retention is still complete, and finds the same reading, which expires at its date plus the new retention. Any other query is incomplete.
 - A reading is refused in just the three cases above, and a refusal changes nothing. Its reason is the first that applies of `:not_comparable`, `:out_of_order` and `:expired`.
 - `entry_count` is the total of the readings that the two queues have to keep.
-- No method changes `retention` or `allowance`, or moves `horizon` back, and the other proofs count every reading that was ever accepted. That also binds any `edit self` method that's added later, but not a plain function, or a method that returns a new tracker.
+- Only `set_retention` changes `retention`. No method changes `allowance`, or moves the present or `horizon` back, and the other proofs count every reading that was ever accepted. That also binds any `edit self` method that's added later, but not a plain function, or a method that returns a new tracker.
 - Every call on a tracker ends, and none panics. A method that's added later is only proved to end once proved.stet calls it.
 
 The proofs are checked for values of Int, F64, Text, `List<Int>` and `(Int, F64)` (proved.stet). Your release proves none of them again for your own types, unless your own claims rely on them. The proofs assume that memory doesn't run out, and say nothing about cost. rules.stet defines their terms, such as the scan.
 
 ## What's only tested
-- **Cost.** A query's work is logarithmic in the length of a queue, and an add's is amortized constant. A late reading's doesn't grow with the entries before it, apart from those that it discards. A queue that has been full allocates no more, unless a late reading has more entries to pass than any before it. These are tested with Ints, by counting work and not time (tests/cost.tests and test/cost.sh). The times and the peak memory in the table above are only measured.
+- **Cost.** A query's work is logarithmic in the length of a queue, and an add's is amortized constant. A late reading's doesn't grow with the entries before it, apart from those that it discards. A change of retention's doesn't grow with the entries that it keeps. A queue that has been full allocates no more, unless a late reading has more entries to pass than any before it, or a change of retention frees its memory. These are tested with Ints, by counting work and not time (tests/cost.tests and test/cost.sh). The times and the amounts of memory above are only measured.
 - **Other types of value,** such as records, arrays, trees and Decimals. test/importer.sh releases and runs a program that tracks some, and the example above. It checks that neither release has a claim to prove.
 - **The wording of a refusal.**
 - **That programs from before there were allowances still compile.** test/importer.sh releases one.
 
-tests/scan.tests also compares the whole package with a separate model, and test/full_day.stet checks the worst case at its real size, both in order and delayed.
+tests/scan.tests also compares the whole package with a separate model, and test/full_day.stet checks the worst case at its real size, in order, delayed and cut down to an hour.
 
-A negative retention or allowance is checked for at run time, and panics.
+A negative retention or allowance is checked for at run time, and panics, in `set_retention` as in `new`.

@@ -56,6 +56,9 @@ fn check_pair<Value: Ordered + Copy + Owned>(lower: Value, higher: Value) {
 
   late = tracker.add_with_standings(start, higher, "late")
   if late.high != Standing.record or late.low != :already_beaten { panic("a standing is wrong") }
+
+  tracker.set_retention(1s)
+  if tracker.retention != 1s or tracker.entry_count() != 2 { panic("the cut is wrong") }
 }
 
 fn main() {
