@@ -115,24 +115,33 @@ An add takes amortized constant time, and a query is a binary search. A late rea
 A queue keeps the memory of its largest size, and reuses it. It also keeps room for the most entries that a late reading has had to pass. It gives both back when one change of retention discards more than half of its entries, so cutting that worst case from a day to an hour leaves about 10 MB.
 
 ## What's proved
-The retention period here is the one that starts at `horizon`.
+These rules cover the readings that were accepted. The retention period runs from `horizon` to the present, and a reading from before it has expired. While a longer retention is filling up, that period is shorter than `retention`, so a "record" may have been beaten within the new retention.
 
-- Within the retention period, an answer is what a scan of every accepted reading finds, with its payload, and a tie goes to the newest.
+**Queries**
+- Within the retention period, an answer is what a scan of every reading finds, with its payload, and a tie goes to the newest.
 - An answer never shows a reading that wasn't added, has expired, is from before the window or is tied by a newer one.
-- An answer is marked incomplete exactly when the query reaches back past the retention period. A complete one never misses a higher or lower reading that was accepted.
-- Each queue keeps a reading until it expires or a later one equals or beats it, and no longer.
+- An answer is marked incomplete exactly when the query reaches back past the retention period. A complete one never misses a higher or lower reading.
 - If nothing else arrives and the retention isn't changed, an extreme stays the answer to its query up to `expires_after`, and is gone after that.
-- An arrival learns that it's already beaten if a later-dated reading beats it. Otherwise it learns the gap back to the latest unexpired reading that beats it, or that it's a record. It's never called a record when an unexpired reading of any date beats it. Its gap is never negative, and never reaches back past a reading that beat it.
-- The order of arrival makes no difference. A tracker with no allowance accepts the same readings sorted by date, with those of one date in their order of arrival. Once it's told the same present, it has the same entries, highs and lows. While a longer retention is filling up, that tracker starts with the period's length so far as its retention, and is given the longer one last.
+
+**Adding**
+- A reading is refused only as `:not_comparable`, `:out_of_order` or `:expired`, as described above, and gets the first of those that applies. A refusal changes nothing.
+- Each queue keeps a reading until it expires or a later one equals or beats it, and no longer. `entry_count` is the total that the two keep.
+- `add_with_standings` says that a reading is already beaten if a later-dated one beats it. Otherwise it gives the gap back to the latest unexpired reading that beats it, or says that it's a record. `add` does the same, but reports "already beaten" as a gap of 0s.
+- A reading is never called a record when an unexpired reading of any date beats it. Its gap is never negative, and never reaches back past a reading that beat it.
 - A late reading moves neither the present, `horizon` nor `newest`.
-- A change of retention moves neither the present nor `newest`, and discards just the entries that are further before the present than the new retention. Setting the retention that a tracker already has changes nothing.
-- After a change, a query that was complete and is within the new retention is still complete, and finds the same reading, which expires at its date plus the new retention. Any other query is incomplete.
-- A reading is refused in just the three cases above, and a refusal changes nothing. Its reason is the first that applies of `:not_comparable`, `:out_of_order` and `:expired`.
-- `entry_count` is the total of the readings that the two queues have to keep.
-- Only `set_retention` changes `retention`. No method changes `allowance`, or moves the present or `horizon` back, and the other proofs count every reading that was ever accepted. That also binds any `edit self` method that's added later, but not a plain function, or a method that returns a new tracker.
-- Every call on a tracker ends, and none panics. A method that's added later is only proved to end once proved.stet calls it.
+- The entries, highs and lows are the same as if the accepted readings had come in order of date, with those of one date in their order of arrival. The order can still change which readings are refused, and what each arrival is told.
+
+**Changing the retention**
+- A change moves neither the present nor `newest`, and discards just the entries that are older than the new retention. Setting the retention that a tracker already has changes nothing.
+- A query that was complete, and is within the new retention, stays complete and finds the same reading. That reading now expires at its date plus the new retention. Any other query is incomplete straight after the change.
+
+**Every call**
+- Only `set_retention` changes `retention`. Nothing changes `allowance`, or moves the present or `horizon` back.
+- Every call on a tracker ends, and none panics, unless you pass a negative retention or allowance. That's checked at run time, and panics, in `set_retention` as in `new`.
 
 The proofs are checked for values of Int, F64, Text, `List<Int>` and `(Int, F64)` (proved.stet). Your release proves none of them again for your own types, unless your own claims rely on them. The proofs assume that memory doesn't run out, and say nothing about cost. rules.stet defines their terms, such as the scan.
+
+If you add to this package, a new `edit self` method has to keep the first rule under "Every call", and can't hide an accepted reading from the proofs. A plain function, or a method that returns a new tracker, isn't held to that. A new method is only proved to end once proved.stet calls it.
 
 ## What's only tested
 - **Cost.** A query's work is logarithmic in the length of a queue, and an add's is amortized constant. A late reading's doesn't grow with the entries before it, apart from those that it discards. A change of retention's doesn't grow with the entries that it keeps. A queue that has been full allocates no more, unless a late reading has more entries to pass than any before it, or a change of retention frees its memory. These are tested with Ints, by counting work and not time (tests/cost.tests and test/cost.sh). The times and the amounts of memory above are only measured.
@@ -141,5 +150,3 @@ The proofs are checked for values of Int, F64, Text, `List<Int>` and `(Int, F64)
 - **That programs from before there were allowances still compile.** test/importer.sh releases one.
 
 tests/scan.tests also compares the whole package with a separate model, and test/full_day.stet checks the worst case at its real size, in order, delayed and cut down to an hour.
-
-A negative retention or allowance is checked for at run time, and panics, in `set_retention` as in `new`.
