@@ -45,3 +45,46 @@ test "cutting a day to an hour in steps gives back most of its memory" {
   expect tracker.entry_count() == 360_002
   expect bytes_held(tracker) <= before / 4
 }
+
+// A step's size is a power of two, so that a short list of them has both long and short queues.
+type Scale = Int where 0 <= it <= 14
+type Slope = Int where -1 <= it <= 1
+
+type Step =
+  | run(Scale, Slope)
+  | jump(Scale, Slope)
+  | late(Scale, Slope)
+  | wait(Scale)
+  | retain(Scale)
+
+// These allow 24 times the 32 bytes that an entry takes.
+const fixed_bytes = 100_000
+const bytes_per_entry = 768
+
+test "a tracker's memory follows its entries after every step" (steps: [Step; 12]) {
+  var tracker = Tracker<Int>.new((1 << 14) * interval, allowance: 24h), now = 0, value = 0
+  for step in steps {
+    match step {
+      :run(scale, slope) => for _ in 0..1 << scale {
+        now += 1
+        value += slope
+        tracker.add(time_of(now), value, ())
+      }
+      :jump(scale, slope) => {
+        value += slope * (1 << scale)
+        tracker.add(time_of(now), value, ())
+      }
+      :late(scale, slope) => {
+        at = time_of(now - (1 << scale))
+        if at >= tracker.horizon { tracker.add(at, value - slope * (1 << scale), ()) }
+      }
+      :wait(scale) => {
+        now += 1 << scale
+        tracker.advance(time_of(now))
+      }
+      :retain(scale) => tracker.set_retention((1 << scale) * interval)
+    }
+
+    expect bytes_held(tracker) <= fixed_bytes + bytes_per_entry * tracker.entry_count()
+  }
+}
