@@ -287,8 +287,7 @@ pub fn Tracker.advance(edit self, now: Moment) {
 // has expired under it at once. A longer one can't bring back what has expired, so `horizon` stays
 // where it is until the present is that far past it.
 //
-// It takes time only for the entries that it discards. A queue that loses most of its entries gives
-// back its spare memory.
+// It takes amortized constant time for each entry that it discards.
 pub fn Tracker.set_retention(edit self, retention: Retention) {
   claim @retention == retention and @horizon == max(old @horizon, @present - retention)
   claim @present == old @present and @newest == old @newest and identical(@feed, old @feed)
@@ -299,8 +298,8 @@ pub fn Tracker.set_retention(edit self, retention: Retention) {
   proof lemmas.contenders_since(:low, by_date(@feed), @horizon, horizon)
   @retention = retention
   @horizon = horizon
-  @highs.cut_before(@horizon)
-  @lows.cut_before(@horizon)
+  @highs.discard_before(@horizon)
+  @lows.discard_before(@horizon)
 }
 
 // The highest reading at or after `since`, found in logarithmic time. A tie goes to the newest.

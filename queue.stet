@@ -10,11 +10,16 @@ import ./lemmas
 import ./readings { Reading, Side, Standing }
 import ./rules { kept_with, outranks, standing_among, those_outranking, those_since }
 
+// A queue that stays this short keeps its memory, so that a noisy feed doesn't keep asking for it.
+const short_size = 256
+
 pub type Queue<Value: Ordered + Copy + Owned, Payload: Copy + Owned> {
   pub readonly side: Side,
   pub readonly readings: Deque<Reading<Value, Payload>>,
   // It's empty except during `insert`, and is only a field so that its memory is reused.
   pub readonly set_aside: Deque<Reading<Value, Payload>> = Deque(),
+  // The most entries that it has held since it last gave back memory.
+  largest_size: Int = 0,
 }
 
 pub spec fn Queue.is_monotonic(self) -> Bool { rules.is_monotonic(@side, @readings.items()) }
@@ -119,10 +124,12 @@ pub inline fn Queue.push(edit self, take reading: Reading<Value, Payload>) -> St
 
     standing = standing_behind(@readings.get(@readings.size - 2)?.at, reading.at)
     @readings.set(@readings.size - 1, reading)
+    @give_back_memory()
     standing
   } else {
     standing = standing_behind(@readings.last()?.at, reading.at)
     @readings.push_back(reading)
+    @largest_size = max(@largest_size, @readings.size)
     standing
   }
 }
@@ -145,21 +152,18 @@ pub fn Queue.discard_before(edit self, horizon: Moment) {
     decreases @readings.size
 
     @readings.pop_front()
+    @give_back_memory()
   }
 }
 
-// Does what `discard_before` does, and frees the spare memory if most of the entries go. Freeing it
-// moves the rest, so it would cost too much if they were the greater part.
-pub fn Queue.cut_before(edit self, horizon: Moment) {
-  claim if (old self).is_monotonic() {
-    identical(@readings.items(), those_since(old @readings.items(), horizon)) and @is_monotonic()
-  }
-
-  former_size = @readings.size
-  @discard_before(horizon)
-  if former_size - @readings.size > @readings.size {
+// Frees the spare memory once three quarters of the entries have gone. That takes time for the
+// whole allocation, which then comes to a constant for each entry that went.
+fn Queue.give_back_memory(edit self) {
+  size = @readings.size + @set_aside.size
+  if @largest_size > short_size and size < @largest_size / 4 {
     @readings.shrink_to_fit()
     @set_aside.shrink_to_fit()
+    @largest_size = size
   }
 }
 

@@ -168,11 +168,18 @@ test "a change of retention doesn't walk the entries that it keeps" {
 }
 
 // An `expect` allocates, so the helpers that this calls have none.
-test "a tracker that has been full needs no more memory, even after it empties" {
-  var feed = Feed.full(each(Trend.all), 1000)
+test "a steady feed needs no more memory, even after a cut" {
+  var feed = Feed.full(each(Trend.all), 10_000)
+  feed.retain(each(10_000, 1000))
   expect sim.bytes_allocated(() => {
-    feed.add_more(10_000)
+    feed.add_more(30_000)
     feed.add_ties(10_000)
+  }) == 0
+}
+
+test "a short queue that empties and fills again needs no more memory" {
+  var feed = Feed.full(each(Trend.all), 256)
+  expect sim.bytes_allocated(() => {
     feed.go_quiet()
     feed.add_more(10_000)
     feed.spike()
@@ -186,8 +193,8 @@ test "a late reading needs no more memory than an earlier one that was as late" 
 }
 
 // A test can't see memory being freed, but it can see the queue ask for it again.
-test "a queue gives back its memory only if a change of retention discards most of it" {
-  (kept, is_freed) = each((1000, false), (500, false), (499, true), (1, true))
+test "a queue gives back its memory only once three quarters of its entries have gone" {
+  (kept, is_freed) = each((1000, false), (250, false), (249, true), (1, true))
   var feed = Feed.full(each(Trend.all), 1000)
   feed.retain(kept)
   feed.ask_across(kept)
