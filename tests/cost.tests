@@ -203,3 +203,36 @@ test "a queue gives back its memory only once three quarters of its entries have
   expect (sim.bytes_allocated(() => feed.add_more(1000)) > 0) == is_freed
   feed.ask_across(1000)
 }
+
+// Two sources share a fall, and the one with the even readings has missed an hour.
+const hour_count = 1h / interval
+
+fn after_an_outage() -> Tracker<Int> {
+  var tracker = Tracker<Int>.new(24h, allowance: 2h)
+  for number in 1..hour_count by 2 { tracker.add(time_of(number), -number, ()) }
+  tracker
+}
+
+test "a source catches up without passing the later entries for each reading" {
+  var tracker = after_an_outage()
+  for number in 0..hour_count by 2 {
+    standings = tracker.add_with_standings(time_of(number), -number, ())
+    expect standings.high == if number == 0 { :record } else { :gap(interval) }
+    expect standings.low == :already_beaten
+  }
+
+  expect tracker.entry_count() == 360_001
+}
+
+test "a source catches up as quickly with live readings and queries in between" {
+  var tracker = after_an_outage()
+  for number in 0..hour_count by 2 {
+    tracker.add(time_of(number), -number, ())
+    expect tracker.high_since(time_of(number)) is :complete(some(high)) and high.value == -number
+    live = hour_count + number / 2
+    tracker.add(time_of(live), -live, ())
+  }
+
+  expect tracker.entry_count() == 540_001
+  expect tracker.low_since(time_of(0)) is :complete(some(low)) and low.value == -539_999
+}
