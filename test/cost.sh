@@ -42,12 +42,13 @@ check() {
   done
 }
 
-# check_amortized CALL compares the work, for each reading, of filling a feed and then the call.
+# check_amortized CALL [LIMIT] compares the work, for each reading, of filling a feed and then the
+# call.
 check_amortized() {
   for trend in falling rising; do
     small_work=$(work "var feed = Feed.full(:$trend, $small, $allowance); feed.$1")
     large_work=$(work "var feed = Feed.full(:$trend, $large, $allowance); feed.$1")
-    compare "filling and $1, $trend" $((small_work / small)) $((large_work / large)) $constant
+    compare "filling and $1, $trend" $((small_work / small)) $((large_work / large)) "${2:-$constant}"
   done
 }
 
@@ -68,3 +69,10 @@ allowance=24h
 check 'add_more(1000)' $constant
 check 'add_late(250)' $constant
 check_amortized 'late_spike()'
+
+# These make a query for each reading, so their work is logarithmic.
+for shift in -2 0 2; do
+  for live_count in 0 3; do
+    check_amortized "catch_up($shift, $live_count)" $logarithmic
+  done
+done

@@ -53,6 +53,20 @@ fn Feed.add_late(edit self, run_count: Int) {
   }
 }
 
+// Sends a late reading for each entry, oldest first, with a query and some live readings after
+// each. It has the value of the entry that's `shift` further on, so it's beaten if that's positive.
+fn Feed.catch_up(edit self, shift: Int, live_count: Int) {
+  @tracker.set_retention(24h)
+  for number in @count - @size..@count {
+    @tracker.add(time_of(number), @trend.slope * (number + shift), number) catch _ {
+      panic("it's allowed")
+    }
+
+    expect @ask(time_of(number)) is :complete(some(_))
+    @add_more(live_count)
+  }
+}
+
 // Empties the older half of the long queue in one call, by a late reading that beats all of it.
 fn Feed.late_spike(edit self) {
   middle = @count - @size / 2 - 1
