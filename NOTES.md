@@ -16,12 +16,13 @@
 8. A refused reading changes nothing. If several reasons to refuse it apply, `:not_comparable` comes first, then `:out_of_order`, then `:expired`.
 9. The order of arrival makes no difference. The answers and the kept entries are those of a tracker with no allowance that was given the accepted readings sorted by date (those of one date in their order of arrival), and then told the same present. Any change of retention is made at the same present in both.
 10. A tracker's allowance never changes, its retention changes only when a caller sets it, and its horizon never moves back. A late reading moves neither the present nor `newest`.
-11. A query takes time that's logarithmic in the length of a queue, and an add takes amortized constant time. A late reading may also take time for each kept entry that's dated after it, but not for the whole queue. A change of retention may take time for each entry that it discards, but not for those that it keeps. Any one call may pause to give back memory, if that averages out to a constant for each entry discarded.
+11. A query takes time that's logarithmic in the length of a queue, and an add takes amortized constant time. A late reading may also take time for each kept entry that's dated after it, averaged over the feed, but not for the whole queue. A change of retention may take time for each entry that it discards, but not for those that it keeps. Any one call may pause to give back memory, if that averages out to a constant for each entry discarded.
 12. A program from before there were allowances, or changes of retention, still compiles, and gets the same answers. So `Arrival` can't gain a field, which would break a pattern that takes one apart.
 13. A change of retention moves neither the present nor `newest`.
 14. A change of retention discards at once the readings that have expired under the new one, and no others.
 15. Setting the retention that a tracker already has changes nothing.
 16. Beyond a small fixed amount, a tracker's memory, and the time to copy it, are at most a fixed multiple of what its entries need now. A steady feed needs no new memory.
+17. Late readings that come in order of date take time in proportion to the readings added plus the entries that they pass, even with live readings and queries in between.
 
 ## Other rules
 The owner has decided these five:

@@ -38,8 +38,8 @@ pub type Tracker<Value: Ordered + Copy + Owned, Payload: Copy + Owned = ()> {
   feed: ProofOnly<List<Reading<Value, Payload>>> = proof_only([]),
 }
   // A reading is kept until it expires or a later one equals or beats it, and no longer.
-  claim identical(@highs.readings.items(), contenders(:high, by_date(@feed), @horizon))
-  claim identical(@lows.readings.items(), contenders(:low, by_date(@feed), @horizon))
+  claim identical(@highs.items(), contenders(:high, by_date(@feed), @horizon))
+  claim identical(@lows.items(), contenders(:low, by_date(@feed), @horizon))
 
   // Each queue is sorted by time and by value, so it can be searched, and trimmed from either end.
   claim @highs.is_monotonic() and @lows.is_monotonic()
@@ -49,10 +49,9 @@ pub type Tracker<Value: Ordered + Copy + Owned, Payload: Copy + Owned = ()> {
   claim is_valid_feed(by_date(@feed)) and @newest == by_date(@feed).last()?.at
   claim if @newest is some(newest) { newest <= @present }
   claim @present - @retention <= @horizon <= @present
-  claim @highs.set_aside.size == 0 and @lows.set_aside.size == 0
   claim @highs.side == :high and @lows.side == :low
-  claim every kept in @highs.readings.items() { @newest is some(newest) and kept.at <= newest }
-  claim every kept in @lows.readings.items() { @newest is some(newest) and kept.at <= newest }
+  claim every kept in @highs.items() { @newest is some(newest) and kept.at <= newest }
+  claim every kept in @lows.items() { @newest is some(newest) and kept.at <= newest }
 
   // The other claims are only as good as the feed and the retention period, so no `edit self`
   // method may forget a reading, bring back one that expired, or turn back the present. Only
@@ -130,9 +129,10 @@ pub fn Tracker.new(retention: Retention, allowance: Allowance = 0s) -> Tracker<V
 }
 
 // Adds a reading, in amortized constant time. A late one also takes time for each kept entry that's
-// dated after it. Readings may share a time, and then the one that's added last is the newest. A
-// time far in the future expires everything else, and correctly dated readings are then refused, so
-// check a time that you don't trust.
+// dated after it, but late ones that come in order of date share that cost. Readings may share a
+// time, and then the one that's added last is the newest. A time far in the future expires
+// everything else, and correctly dated readings are then refused, so check a time that you don't
+// trust.
 pub fn Tracker.add(
   edit self,
   at: Moment,
@@ -360,7 +360,7 @@ pub fn Tracker.entry_count(self) -> Int {
     == contenders(:high, by_date(@feed), @horizon).size
       + contenders(:low, by_date(@feed), @horizon).size
 
-  @highs.readings.size + @lows.readings.size
+  @highs.entry_count() + @lows.entry_count()
 }
 
 // The answer is what a scan of the unexpired readings finds, and is incomplete exactly when the
@@ -389,7 +389,7 @@ internal spec fn Tracker.all_readings(self) -> [Reading<Value, Payload>] { @feed
 
 // The entries in one of the queues, for use in claims.
 internal spec fn Tracker.entries(self, side: Side) -> [Reading<Value, Payload>] {
-  if side == :high { @highs.readings.items() } else { @lows.readings.items() }
+  if side == :high { @highs.items() } else { @lows.items() }
 }
 
 // The latest time that the tracker has accepted, for use in claims.

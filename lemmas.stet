@@ -202,75 +202,156 @@ pub proof fn survivors_are_a_prefix<Value: Ordered + Copy, Payload: Copy>(
   }
 }
 
-// Once the entries that are dated after an arrival are set aside, it belongs at the back. Of those,
-// only the first matters to its standing.
-pub proof fn queue_splits<Value: Ordered + Copy, Payload: Copy>(
+// Each part of a queue is a queue, and the earlier one's entries beat the later one's.
+proof fn parts_are_monotonic<Value: Ordered + Copy, Payload: Copy>(
   side: Side,
-  kept: [Reading<Value, Payload>],
-  place: Int,
-  arrival: Reading<Value, Payload>,
+  earlier: [Reading<Value, Payload>],
+  later: [Reading<Value, Payload>],
 ) {
-  require is_monotonic(side, kept), arrival.value == arrival.value, 0 <= place <= kept.size
-  require place == 0 or kept[place - 1].at <= arrival.at
-  require every i in place..kept.size { kept[i].at > arrival.at }
-  claim is_monotonic(side, kept[..place])
-    and every entry in kept[..place] { entry.at <= arrival.at }
-  claim identical(
-    kept_with(side, kept[..place], arrival),
-    those_outranking(side, kept[..place], arrival.value) + [arrival],
-  )
-  claim standing_among(side, kept, arrival.at, arrival.value)
-    == if place < kept.size and outranks(side, kept[place].value, arrival.value) {
-      :already_beaten
-    } else {
-      standing_among(side, kept[..place], arrival.at, arrival.value)
-    }
+  require is_monotonic(side, earlier + later)
+  claim is_monotonic(side, earlier) and is_monotonic(side, later)
+  claim is_ahead_of(side, earlier, later)
 
-  prove identical(those_until(kept[..place], arrival.at), kept[..place])
-  prove those_after(kept[..place], arrival.at).size == 0
-  prove identical(
-    those_outranking(side, kept, arrival.value),
-    those_outranking(side, kept[..place], arrival.value)
-      + those_outranking(side, kept[place..], arrival.value),
-  )
-  prove every i in place + 1..kept.size {
-    if outranks(side, kept[i].value, arrival.value) {
-      outranks(side, kept[place].value, arrival.value)
+  spec kept = earlier + later
+  prove every i in 0..earlier.size { identical(earlier[i], kept[i]) }
+  prove every i in 0..later.size { identical(later[i], kept[earlier.size + i]) }
+}
+
+proof fn joined_is_monotonic<Value: Ordered + Copy, Payload: Copy>(
+  side: Side,
+  earlier: [Reading<Value, Payload>],
+  later: [Reading<Value, Payload>],
+) {
+  require is_monotonic(side, earlier), is_monotonic(side, later), is_ahead_of(side, earlier, later)
+  claim is_monotonic(side, earlier + later)
+}
+
+spec fn is_ahead_of<Value: Ordered, Payload>(
+  side: Side,
+  earlier: [Reading<Value, Payload>],
+  later: [Reading<Value, Payload>],
+) -> Bool {
+  every first in earlier {
+    every second in later {
+      first.at <= second.at and outranks(side, first.value, second.value)
     }
-  } by {
-    order_laws(side, kept[place].value, kept[i].value, arrival.value)
   }
 }
 
-// An entry that was set aside belongs at the back, and pushing it discards at most the arrival.
-pub proof fn kept_with_one_more<Value: Ordered + Copy, Payload: Copy>(
+// Each part of a queue can be searched, or trimmed, by itself.
+pub proof fn parts_since<Value: Ordered + Copy, Payload: Copy>(
   side: Side,
-  kept: [Reading<Value, Payload>],
-  count: Int,
+  earlier: [Reading<Value, Payload>],
+  later: [Reading<Value, Payload>],
+  since: Moment,
+) {
+  spec kept = earlier + later
+
+  require is_monotonic(side, kept)
+
+  claim is_valid_feed(earlier) and is_valid_feed(later)
+  claim identical(those_since(kept, since), those_since(earlier, since) + those_since(later, since))
+  claim is_monotonic(side, those_since(kept, since))
+
+  parts_are_monotonic(side, earlier, later)
+}
+
+// An arrival that's dated between the parts only has to be compared with the first of the later
+// one. If it beats that, it goes on the back of the earlier part. If not, it changes nothing.
+pub proof fn arrival_between<Value: Ordered + Copy, Payload: Copy>(
+  side: Side,
+  earlier: [Reading<Value, Payload>],
+  later: [Reading<Value, Payload>],
   arrival: Reading<Value, Payload>,
 ) {
-  spec so_far = kept_with(side, kept[..count], arrival)
+  spec kept = earlier + later
+  spec survivors = those_outranking(side, earlier, arrival.value)
+  spec is_kept = later.size == 0 or outranks(side, arrival.value, later[0].value)
+  spec is_beaten = later.size > 0 and outranks(side, later[0].value, arrival.value)
 
-  require is_monotonic(side, kept), 0 <= count < kept.size, kept[count].at > arrival.at
-  require arrival.value == arrival.value
+  require is_monotonic(side, kept), arrival.value == arrival.value
+  require earlier.size == 0 or kept[earlier.size - 1].at <= arrival.at
+  require later.size == 0 or kept[earlier.size].at > arrival.at
 
-  claim every entry in so_far { entry.at <= kept[count].at }
+  claim is_monotonic(side, earlier) and every entry in earlier { entry.at <= arrival.at }
+  claim if not is_kept { identical(survivors, earlier) }
   claim identical(
-    kept_with(side, kept[..count + 1], arrival),
-    those_outranking(side, so_far, kept[count].value) + [kept[count]],
+    kept_with(side, kept, arrival),
+    if is_kept { survivors + [arrival] + later } else { kept },
   )
+  claim if is_kept and is_monotonic(side, survivors + [arrival]) {
+    is_monotonic(side, survivors + [arrival] + later)
+  }
 
-  spec earlier = those_outranking(side, those_until(kept[..count], arrival.at), arrival.value)
-  spec later = those_after(kept[..count], arrival.at)
+  claim standing_among(side, kept, arrival.at, arrival.value)
+    == if is_beaten {
+      :already_beaten
+    } else {
+      standing_among(side, earlier, arrival.at, arrival.value)
+    }
+
+  parts_are_monotonic(side, earlier, later)
+  prove every entry in earlier { entry.at <= arrival.at }
+  prove every entry in later { entry.at > arrival.at }
+  prove identical(those_until(kept, arrival.at), earlier)
+  prove identical(those_after(kept, arrival.at), later)
   prove identical(
-    those_until(kept[..count + 1], arrival.at),
-    those_until(kept[..count], arrival.at),
+    those_outranking(side, kept, arrival.value),
+    survivors + those_outranking(side, later, arrival.value),
   )
-  prove identical(those_after(kept[..count + 1], arrival.at), later + [kept[count]])
-  prove every entry in kept[..count] { outranks(side, entry.value, kept[count].value) }
-  prove every entry in earlier { outranks(side, entry.value, kept[count].value) }
-  prove identical(those_outranking(side, earlier, kept[count].value), earlier)
-  prove identical(those_outranking(side, later, kept[count].value), later)
+  prove every i in 0..later.size {
+    (if is_kept { outranks(side, arrival.value, later[i].value) })
+      and if not is_beaten { not outranks(side, later[i].value, arrival.value) }
+  } by {
+    order_laws(side, arrival.value, later[0].value, later[i].value)
+    order_laws(side, later[0].value, later[i].value, arrival.value)
+  }
+
+  if not is_kept {
+    prove every entry in earlier { outranks(side, entry.value, arrival.value) } by {
+      order_laws(side, entry.value, arrival.value, later[0].value)
+    }
+  } else if is_monotonic(side, survivors + [arrival]) {
+    prove is_ahead_of(side, survivors, later)
+    joined_is_monotonic(side, survivors + [arrival], later)
+  }
+}
+
+// The newest reading leaves the earlier part alone, if the first of the later one beats it.
+pub proof fn arrival_behind<Value: Ordered + Copy, Payload: Copy>(
+  side: Side,
+  earlier: [Reading<Value, Payload>],
+  later: [Reading<Value, Payload>],
+  arrival: Reading<Value, Payload>,
+) {
+  spec kept = earlier + later
+  spec survivors = those_outranking(side, later, arrival.value)
+
+  require is_monotonic(side, kept), arrival.value == arrival.value
+  require every entry in kept { entry.at <= arrival.at }
+  require later.size > 0 and outranks(side, later[0].value, arrival.value)
+
+  claim is_monotonic(side, later) and every entry in later { entry.at <= arrival.at }
+  claim identical(those_outranking(side, kept, arrival.value), earlier + survivors)
+  claim if is_monotonic(side, survivors + [arrival]) {
+    is_monotonic(side, earlier + (survivors + [arrival]))
+  }
+
+  claim standing_among(side, kept, arrival.at, arrival.value)
+    == standing_among(side, later, arrival.at, arrival.value)
+
+  parts_are_monotonic(side, earlier, later)
+  prove every entry in earlier { outranks(side, entry.value, arrival.value) } by {
+    order_laws(side, entry.value, later[0].value, arrival.value)
+  }
+
+  prove identical(those_outranking(side, earlier, arrival.value), earlier)
+  prove survivors.size > 0
+  if is_monotonic(side, survivors + [arrival]) {
+    prove is_ahead_of(side, earlier, survivors)
+    prove is_ahead_of(side, earlier, [arrival])
+    joined_is_monotonic(side, earlier, survivors + [arrival])
+  }
 }
 
 proof fn placed_is_an_insertion<Value: Copy, Payload: Copy>(

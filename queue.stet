@@ -13,123 +13,176 @@ import ./rules { kept_with, outranks, standing_among, those_outranking, those_si
 // A queue that stays this short keeps its memory, so that a noisy feed doesn't keep asking for it.
 const short_size = 256
 
+// Its entries are in two parts, split where the last late reading went. So a source that's catching
+// up can carry on from there, while live readings go on the back.
 pub type Queue<Value: Ordered + Copy + Owned, Payload: Copy + Owned> {
   pub readonly side: Side,
-  pub readonly readings: Deque<Reading<Value, Payload>>,
-  // It's empty except during `insert`, and is only a field so that its memory is reused.
-  pub readonly set_aside: Deque<Reading<Value, Payload>> = Deque(),
+  earlier: Deque<Reading<Value, Payload>> = Deque(),
+  // It's empty while the feed is in order.
+  later: Deque<Reading<Value, Payload>> = Deque(),
+  // How many more live readings `later` takes before the parts are joined again. There are as many
+  // as it had entries, which pays for joining the parts, and for splitting them once more.
+  pushes_until_join: Size = 0,
   // The most entries that it has held since it last gave back memory.
   largest_size: Int = 0,
 }
 
-pub spec fn Queue.is_monotonic(self) -> Bool { rules.is_monotonic(@side, @readings.items()) }
+pub spec fn Queue.items(self) -> [Reading<Value, Payload>] { @earlier.items() + @later.items() }
 
-pub fn Queue.new(side: Side) -> Queue<Value, Payload> { Queue { side, readings: Deque() } }
+pub spec fn Queue.is_monotonic(self) -> Bool { rules.is_monotonic(@side, @items()) }
+
+pub fn Queue.new(side: Side) -> Queue<Value, Payload> { Queue { side } }
+
+pub fn Queue.entry_count(self) -> Int { @earlier.size + @later.size }
 
 // Adds a reading after all those of its date or earlier, and discards any of them that it equals or
 // beats. It isn't kept if a later-dated one equals or beats it.
-//
-// The later-dated ones are set aside meanwhile, so each moves twice however many are discarded.
 pub fn Queue.insert(edit self, take reading: Reading<Value, Payload>) -> Standing {
-  spec before = old @readings.items()
+  spec before = old @items()
   spec arrival = old reading
-  spec is_valid =
-    (old self).is_monotonic() and (old @set_aside).size == 0 and arrival.value == arrival.value
+  spec is_valid = (old self).is_monotonic() and arrival.value == arrival.value
 
-  claim @set_aside.size == 0
   claim if is_valid {
-    identical(@readings.items(), kept_with(old @side, before, arrival))
+    identical(@items(), kept_with(old @side, before, arrival))
       and result == standing_among(old @side, before, arrival.at, arrival.value)
       and @is_monotonic()
   }
 
-  while @readings.last() is some(last) and last.at > reading.at {
-    invariant @readings.size <= before.size
-      and identical(@readings.items(), before[..@readings.size])
-    invariant if is_valid { identical(@set_aside.items(), before[@readings.size..]) }
-
-    // All that has been set aside is dated after the reading.
-    invariant every i in @readings.size..before.size { before[i].at > reading.at }
-    decreases @readings.size
-
-    if @readings.pop_back() is some(later) { @set_aside.push_front(later) }
+  @split_after(reading.at)
+  proof if is_valid {
+    lemmas.arrival_between(@side, @earlier.items(), @later.items(), arrival)
   }
 
-  spec place = @readings.size
-  proof if is_valid { lemmas.queue_splits(@side, before, place, arrival) }
+  // Making room now spares the live readings from asking for memory.
+  @pushes_until_join = @later.size
+  @later.reserve(@pushes_until_join)
 
   // The first of the later-dated ones beats the rest, so it's the only one to compare with.
-  is_beaten = @set_aside.first() is some(next) and @side.beats(next.value, reading.value)
-  standing = @push(reading)
-
-  // This discards the new reading again, if one of these equals or beats it.
-  while @set_aside.pop_front() is some(later) {
-    invariant if is_valid {
-      @set_aside.size <= before.size - place
-        and identical(@set_aside.items(), before[before.size - @set_aside.size..])
-        and identical(
-          @readings.items(),
-          kept_with(@side, before[..before.size - @set_aside.size], arrival),
-        )
-        and @is_monotonic()
-    }
-
-    decreases @set_aside.size
-
-    proof if is_valid {
-      lemmas.kept_with_one_more(@side, before, before.size - @set_aside.size - 1, arrival)
-    }
-
-    _ = @push(later)
+  if @later.first() is some(next) and not @side.beats(reading.value, next.value) {
+    if @side.beats(next.value, reading.value) { return :already_beaten }
+    return standing_behind(@earlier.last()?.at, reading.at)
   }
 
-  if is_beaten { :already_beaten } else { standing }
+  standing = push_onto(edit @earlier, @side, reading)
+  @fit_memory()
+  standing
 }
 
-// Adds the newest reading, and discards those that it equals or beats. It's inline so that
-// `insert`'s calls of it don't slow the readings that come in order.
+// Adds the newest reading, and discards those that it equals or beats.
 pub inline fn Queue.push(edit self, take reading: Reading<Value, Payload>) -> Standing {
-  spec before = old @readings.items()
-  spec survivors = those_outranking(old @side, before, (old reading).value)
+  spec before = old @items()
+  spec arrival = old reading
   spec belongs_at_back = (old self).is_monotonic()
+    and arrival.value == arrival.value
+    and every kept in before { kept.at <= arrival.at }
+
+  claim if belongs_at_back {
+    identical(@items(), those_outranking(old @side, before, arrival.value) + [arrival])
+      and result == standing_among(old @side, before, arrival.at, arrival.value)
+      and @is_monotonic()
+  }
+
+  standing = if @pushes_until_join > 0
+      and @later.first() is some(next)
+      and @side.beats(next.value, reading.value) {
+    proof if belongs_at_back {
+      lemmas.arrival_behind(@side, @earlier.items(), @later.items(), arrival)
+    }
+
+    @pushes_until_join -= 1
+    push_onto(edit @later, @side, reading)
+  } else {
+    if not @later.is_empty() { @join() }
+    push_onto(edit @earlier, @side, reading)
+  }
+
+  @fit_memory()
+  standing
+}
+
+// Moves the split, so that `later` has just the entries that are dated after `at`.
+fn Queue.split_after(edit self, at: Moment) {
+  spec before = old @items()
+
+  claim identical(@items(), before)
+  claim if (old self).is_monotonic() {
+    (@earlier.size == 0 or before[@earlier.size - 1].at <= at)
+      and (@later.size == 0 or before[@earlier.size].at > at)
+  }
+
+  while @earlier.last() is some(last) and last.at > at {
+    invariant identical(@items(), before)
+    decreases @earlier.size
+
+    if @earlier.pop_back() is some(entry) { @later.push_front(entry) }
+  }
+
+  while @later.first() is some(first) and first.at <= at {
+    invariant identical(@items(), before)
+    invariant @earlier.size == 0 or before[@earlier.size - 1].at <= at
+    decreases @later.size
+
+    if @later.pop_front() is some(entry) { @earlier.push_back(entry) }
+  }
+}
+
+// Moves every entry into `earlier`.
+fn Queue.join(edit self) {
+  claim identical(@earlier.items(), old @items()) and @later.size == 0
+
+  while @later.pop_front() is some(entry) {
+    invariant identical(@items(), old @items())
+    decreases @later.size
+
+    @earlier.push_back(entry)
+  }
+}
+
+// Does what `Queue.push` does, within one part. It's inline to keep a feed that's in order fast.
+inline fn push_onto<Value: Ordered + Copy + Owned, Payload: Copy + Owned>(
+  edit entries: Deque<Reading<Value, Payload>>,
+  side: Side,
+  take reading: Reading<Value, Payload>,
+) -> Standing {
+  spec before = old entries.items()
+  spec survivors = those_outranking(side, before, (old reading).value)
+  spec belongs_at_back = rules.is_monotonic(side, before)
     and (old reading).value == (old reading).value
     and every kept in before { kept.at <= (old reading).at }
 
   claim if belongs_at_back {
-    identical(@readings.items(), survivors + [old reading])
-      and result == standing_among(old @side, before, (old reading).at, (old reading).value)
-      and @is_monotonic()
+    identical(entries.items(), survivors + [old reading])
+      and result == standing_among(side, before, (old reading).at, (old reading).value)
+      and rules.is_monotonic(side, entries.items())
   }
 
-  if @readings.last() is some(last) and not @side.beats(last.value, reading.value) {
+  if entries.last() is some(last) and not side.beats(last.value, reading.value) {
     // The first one that's discarded is left to be overwritten, which saves a pop and a push.
-    while @readings.get(@readings.size - 2) is some(previous)
-        and not @side.beats(previous.value, reading.value) {
-      invariant 0 < @readings.size <= before.size
-        and identical(@readings.items(), before[..@readings.size])
+    while entries.get(entries.size - 2) is some(previous)
+        and not side.beats(previous.value, reading.value) {
+      invariant 0 < entries.size <= before.size
+        and identical(entries.items(), before[..entries.size])
 
       // The reading equals or beats the last entry, and all that have been popped.
-      invariant every i in @readings.size - 1..before.size {
-        not outranks(@side, before[i].value, reading.value)
+      invariant every i in entries.size - 1..before.size {
+        not outranks(side, before[i].value, reading.value)
       }
 
-      decreases @readings.size
+      decreases entries.size
 
-      @readings.pop_back()
+      entries.pop_back()
     }
 
     proof if belongs_at_back {
-      lemmas.survivors_are_a_prefix(@side, before, @readings.size - 1, reading.value)
+      lemmas.survivors_are_a_prefix(side, before, entries.size - 1, reading.value)
     }
 
-    standing = standing_behind(@readings.get(@readings.size - 2)?.at, reading.at)
-    @readings.set(@readings.size - 1, reading)
-    @give_back_memory()
+    standing = standing_behind(entries.get(entries.size - 2)?.at, reading.at)
+    entries.set(entries.size - 1, reading)
     standing
   } else {
-    standing = standing_behind(@readings.last()?.at, reading.at)
-    @readings.push_back(reading)
-    @largest_size = max(@largest_size, @readings.size)
+    standing = standing_behind(entries.last()?.at, reading.at)
+    entries.push_back(reading)
     standing
   }
 }
@@ -138,39 +191,73 @@ fn standing_behind(winner_at: Moment?, at: Moment) -> Standing {
   if winner_at is some(earlier) { :gap(at - earlier) } else { :record }
 }
 
-pub fn Queue.discard_before(edit self, horizon: Moment) {
-  spec before = old @readings.items()
-
+pub inline fn Queue.discard_before(edit self, horizon: Moment) {
   claim if (old self).is_monotonic() {
-    identical(@readings.items(), those_since(before, horizon)) and @is_monotonic()
+    identical(@items(), those_since(old @items(), horizon)) and @is_monotonic()
   }
 
-  while @readings.first() is some(first) and first.at < horizon {
-    invariant @readings.size <= before.size
-      and identical(@readings.items(), before[before.size - @readings.size..])
-    invariant every i in 0..before.size - @readings.size { before[i].at < horizon }
-    decreases @readings.size
+  proof if @is_monotonic() {
+    lemmas.parts_since(@side, @earlier.items(), @later.items(), horizon)
+  }
 
-    @readings.pop_front()
-    @give_back_memory()
+  former_count = @entry_count()
+  drop_before(edit @earlier, horizon)
+  drop_before(edit @later, horizon)
+  if @entry_count() < former_count { @fit_memory() }
+}
+
+inline fn drop_before<Value: Ordered + Copy + Owned, Payload: Copy + Owned>(
+  edit entries: Deque<Reading<Value, Payload>>,
+  horizon: Moment,
+) {
+  spec before = old entries.items()
+
+  claim if rules.is_valid_feed(before) { identical(entries.items(), those_since(before, horizon)) }
+
+  while entries.first() is some(first) and first.at < horizon {
+    invariant entries.size <= before.size
+      and identical(entries.items(), before[before.size - entries.size..])
+    invariant every i in 0..before.size - entries.size { before[i].at < horizon }
+    decreases entries.size
+
+    entries.pop_front()
   }
 }
 
 // Frees the spare memory once three quarters of the entries have gone. That takes time for the
-// whole allocation, which then comes to a constant for each entry that went.
-fn Queue.give_back_memory(edit self) {
-  size = @readings.size + @set_aside.size
-  if @largest_size > short_size and size < @largest_size / 4 {
-    @readings.shrink_to_fit()
-    @set_aside.shrink_to_fit()
+// whole allocation, which then comes to a constant for each entry that went. Call it whenever the
+// number of entries changes.
+inline fn Queue.fit_memory(edit self) {
+  claim identical(@items(), old @items())
+
+  size = @entry_count()
+  if size > @largest_size {
+    @largest_size = size
+  } else if @largest_size > short_size and size < @largest_size / 4 {
+    @join()
+    @earlier.shrink_to_fit()
+    @later.shrink_to_fit()
     @largest_size = size
   }
 }
 
 pub fn Queue.extreme_since(self, since: Moment) -> read Reading<Value, Payload>? {
-  claim if @is_monotonic() {
-    identical(result, those_since(@readings.items(), since).first())
+  claim if @is_monotonic() { identical(result, those_since(@items(), since).first()) }
+
+  proof if @is_monotonic() {
+    lemmas.parts_since(@side, @earlier.items(), @later.items(), since)
   }
 
-  @readings.get(@readings.size.partition_point(i => @readings[i].at < since))
+  first_since(@earlier, since) else first_since(@later, since)
+}
+
+fn first_since<Value: Ordered + Copy + Owned, Payload: Copy + Owned>(
+  entries: Deque<Reading<Value, Payload>>,
+  since: Moment,
+) -> read Reading<Value, Payload>? {
+  claim if rules.is_valid_feed(entries.items()) {
+    identical(result, those_since(entries.items(), since).first())
+  }
+
+  entries.get(entries.size.partition_point(i => entries[i].at < since))
 }

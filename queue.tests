@@ -8,14 +8,18 @@ fn queue_of(side: Side, values: [Int]) -> Queue<Int, ()> {
   queue
 }
 
+fn Queue.entries(self) -> List<Reading<Value, Payload>> {
+  @earlier.map(entry => entry) + @later.map(entry => entry)
+}
+
 test "a queue keeps the readings that beat every later one" {
   values = [1, 9, 4, 7, 2, 5]
-  expect queue_of(:high, values).readings.map(reading => reading.value) == [9, 7, 5]
-  expect queue_of(:low, values).readings.map(reading => reading.value) == [1, 2, 5]
+  expect queue_of(:high, values).entries().map(reading => reading.value) == [9, 7, 5]
+  expect queue_of(:low, values).entries().map(reading => reading.value) == [1, 2, 5]
 }
 
 test "an equal reading replaces the older one" {
-  expect queue_of(each(Side.all), [3, 3, 3]).readings.map(reading => reading.at.seconds()) == [2]
+  expect queue_of(each(Side.all), [3, 3, 3]).entries().map(reading => reading.at.seconds()) == [2]
 }
 
 test "the extreme since a time counts a reading at that very time" {
@@ -31,7 +35,7 @@ test "the extreme since a time counts a reading at that very time" {
 fn after_inserting(ms: Int, value: Int) -> (Standing, List<Int>) {
   var queue = queue_of(:high, [90, 70, 50, 30])
   standing = queue.insert(Reading { at: Moment.from_ms(ms), value, payload: () })
-  (standing, queue.readings.map(reading => reading.value))
+  (standing, queue.entries().map(reading => reading.value))
 }
 
 test after_inserting {

@@ -206,6 +206,14 @@ test "a late reading needs no more memory than an earlier one that was as late" 
   expect sim.bytes_allocated(() => feed.add_late(10_000)) == 0
 }
 
+test "a steady feed needs no more memory after a late reading" {
+  var feed = Feed.full(each(Trend.all), 1000, allowance: 24h)
+  number = each(0, 300, 500, 990)
+  feed.tracker.add(time_of(number), feed.trend.slope * number, number)
+  feed.retain(each(1000, 200))
+  expect sim.bytes_allocated(() => feed.add_more(10_000)) == 0
+}
+
 // A test can't see memory being freed, but it can see the queue ask for it again.
 test "a queue gives back its memory only once three quarters of its entries have gone" {
   (kept, is_freed) = each((1000, false), (250, false), (249, true), (1, true))

@@ -207,6 +207,21 @@ test "a tracker agrees with a scan over a long, delayed walk whose retention cha
   }
 }
 
+// The queue is long enough to give back memory, when a live peak or a cut comes midway.
+test "a tracker agrees with a scan while a source catches up" {
+  drift = each(-3, 3)
+  (peak, retention) = each((0, 1000), (100, 1000), (800, 1000), (0, 100))
+  var pair = Pair.new(1000, allowance: 1000), rng = random.new(7)
+  for at in 1..800 by 2 { pair.add(Row { at, value: drift * at }) }
+  for at in 0..400 by 2 {
+    pair.add(Row { at, value: drift * at + rng.below(15) - 7 })
+    live = pair.model.now + 1
+    pair.add(Row { at: live, value: drift * (live - if at == 200 { peak } else { 0 }) })
+    if at == 200 { pair.set_retention(retention) }
+    if at == 200 or at == 398 { pair.expect_agreement() }
+  }
+}
+
 // This needs no model. A reading's payload is the number of its step.
 test "the order of arrival makes no difference" (retention: ShortRetention, steps: [Step]) {
   var tracker = Tracker<Int, Int>.new(retention * 1us, each(1us, 2us, 30us))
