@@ -8,11 +8,38 @@ Add this folder to your project with `stet add DIR local/extremes`.
 ```stet
 import local/extremes { Tracker }
 
+// Values can be of any ordered type. With no payload, write Tracker<F64> and pass ().
+type Temperatures = Tracker<F64, Text>
+
+fn new_temperatures() -> Temperatures { Tracker.new(24h, allowance: 10m) }
+
+// Adds a reading, and returns what to say about it.
+fn receive(edit tracker: Temperatures, now: Moment, at: Moment, degrees: F64, place: Str) -> Text {
+  // The tracker believes any time, and would refuse the readings that follow as too late.
+  if at > now { return "Skipped the {place}: its clock is ahead" }
+
+  standings = tracker.add_with_standings(at, degrees, place) catch refusal {
+    return "Skipped the {place}: {refusal}"
+  }
+
+  match standings.high {
+    :record => "The {place} is the warmest so far"
+    :gap(gap) => "The {place} is the warmest in {gap / 1m} minutes"
+    :already_beaten => "The {place} came late, and it's been warmer since"
+  }
+}
+
+fn panel(tracker: Temperatures, since: Moment) -> Text {
+  match tracker.high_since(since) {
+    :complete(some(high)) => "{high.value} on the {high.payload}"
+    :complete(none) => "No readings"
+    :incomplete(_) => "That's too long ago to be sure"
+  }
+}
+
 fn main() {
   now = Clock.now()
-
-  // Values can be of any ordered type. With no payload, write Tracker<F64> and pass ().
-  var temperatures = Tracker<F64, Text>.new(24h, allowance: 10m)
+  var tracker = new_temperatures()
   for (at, degrees, place) in [
     (now - 3h, 31.5, "roof"),
     (now + 48h, 20.0, "attic"),
@@ -22,37 +49,16 @@ fn main() {
     (now - 50m, 21.0, "garage"),
     (now - 10s, 24.5, "porch"),
   ] {
-    // The tracker believes any time, and would refuse the readings that follow as too late.
-    if at > now {
-      Console.print("Skipped the {place}: its clock is ahead")
-      continue
-    }
-
-    standings = temperatures.add_with_standings(at, degrees, place) catch refusal {
-      Console.print("Skipped the {place}: {refusal}")
-      continue
-    }
-
-    Console.print(match standings.high {
-      :record => "The {place} is the warmest so far"
-      :gap(gap) => "The {place} is the warmest in {gap / 1m} minutes"
-      :already_beaten => "The {place} came late, and it's been warmer since"
-    })
+    Console.print(receive(edit tracker, now, at, degrees, place))
   }
 
   // The tracker reads no clock, so tell it that time has passed.
-  temperatures.advance(now)
-  for window in [1h, 24h, 48h] {
-    Console.print(match temperatures.high_since(now - window) {
-      :complete(some(high)) => "{high.value} on the {high.payload}"
-      :complete(none) => "No readings"
-      :incomplete(_) => "That's too long ago to be sure"
-    })
-  }
+  tracker.advance(now)
+  for window in [1h, 24h, 48h] { Console.print(panel(tracker, now - window)) }
 
   // Change the retention at any time. A shorter one discards what has expired under it at once.
-  temperatures.set_retention(1h)
-  Console.print("The last hour takes {temperatures.entry_count()} entries")
+  tracker.set_retention(1h)
+  Console.print("The last hour takes {tracker.entry_count()} entries")
 }
 ```
 ```text
