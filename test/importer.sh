@@ -31,6 +31,27 @@ release
 out/main > printed.txt
 diff expected.txt printed.txt
 
+# Callers copy the example, so it has to be right for other readings too.
+cat > src/main.tests <<'END'
+const noon = Moment.from_seconds(1_800_014_400)
+
+test "a peak from a clock that's a little ahead shows in a complete day's panel" {
+  var tracker = new_temperatures()
+  _ = receive(edit tracker, noon, noon + each(80ms, 1s), 40.0, "roof")
+  tracker.advance(noon)
+  expect panel(tracker, noon - 24h) == "40 on the roof"
+}
+
+test "a reading that's more than a second ahead is skipped" {
+  var tracker = new_temperatures()
+  said = receive(edit tracker, noon, noon + each(1s + 1us, 48h), 40.0, "roof")
+  expect said == "Skipped the roof: its clock is ahead"
+  expect panel(tracker, noon - 24h) == "No readings"
+}
+END
+stet test
+rm src/main.tests
+
 # A user can track any ordered type, and not just those in proved.stet.
 cat > src/main.stet <<'END'
 import local/extremes { Standing, Tracker }
