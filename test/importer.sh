@@ -48,6 +48,23 @@ test "a reading that's more than a second ahead is skipped" {
   expect said == "Skipped the roof: its clock is ahead"
   expect panel(tracker, noon - 24h) == "No readings"
 }
+
+type Millis = Int where 0 <= it <= 1000
+data Report { pause: Millis, clock_lead: Millis, delay: Millis, degrees: u8 }
+
+test "no peak is lost from any clocks that are up to a second ahead" (reports: [Report]) {
+  var tracker = new_temperatures(), now = noon, peak: u8 = 0
+  for report in reports {
+    now += report.pause * 1ms
+    at = now + (report.clock_lead - report.delay) * 1ms
+    said = receive(edit tracker, now, at, F64(report.degrees), "roof")
+    expect not said.starts_with("Skipped")
+
+    peak = max(peak, report.degrees)
+    tracker.advance(now)
+    expect panel(tracker, now - 24h) == "{peak} on the roof"
+  }
+}
 END
 stet test
 rm src/main.tests
