@@ -11,12 +11,18 @@ import local/extremes { Tracker }
 // Values can be of any ordered type. With no payload, write Tracker<F64> and pass ().
 type Temperatures = Tracker<F64, Text>
 
-fn new_temperatures() -> Temperatures { Tracker.new(24h, allowance: 10m) }
+// Clocks disagree a little. Without this leeway, a source whose clock is ahead could lose every
+// reading.
+const max_lead = 1s
+
+// A reading that's ahead moves the tracker's present past `now`, and its horizon with it. Retaining
+// that much more keeps the day's panel complete.
+fn new_temperatures() -> Temperatures { Tracker.new(24h + max_lead, allowance: 10m) }
 
 // Adds a reading, and returns what to say about it.
 fn receive(edit tracker: Temperatures, now: Moment, at: Moment, degrees: F64, place: Str) -> Text {
   // The tracker believes any time, and would refuse the readings that follow as too late.
-  if at > now { return "Skipped the {place}: its clock is ahead" }
+  if at > now + max_lead { return "Skipped the {place}: its clock is ahead" }
 
   standings = tracker.add_with_standings(at, degrees, place) catch refusal {
     return "Skipped the {place}: {refusal}"
@@ -57,7 +63,7 @@ fn main() {
   for window in [1h, 24h, 48h] { Console.print(panel(tracker, now - window)) }
 
   // Change the retention at any time. A shorter one discards what has expired under it at once.
-  tracker.set_retention(1h)
+  tracker.set_retention(1h + max_lead)
   Console.print("The last hour takes {tracker.entry_count()} entries")
 }
 ```
@@ -104,6 +110,7 @@ demo/main.stet is a small dashboard that's fed by three delayed sources. Build a
 The allowance is how far one reading can be overtaken by another. So **take the longest delay of any source, add the most that their clocks can disagree, and leave a margin.** For sources that are delayed by up to 200 ms, with clocks within 100 ms of each other, 300 ms is enough and 1 second is comfortable.
 
 - **Count retries and batches as delay.** A source that uploads once a minute needs over a minute. A quiet spell needs nothing, since `advance` uses none of the allowance.
+- **Expect clocks that are ahead, too.** A clock that's 100 ms ahead, with a delay of 20 ms, dates every reading in your future. So accept readings that are a little ahead, and add as much to the retention, as the example does with one second. Otherwise they'd make a panel that's as long as the retention incomplete.
 - **If you don't know the delays, measure them.** `tracker.newest` minus a reading's date is the allowance that it needs. Log that whenever you get `:out_of_order`.
 - **Err on the long side.** Too short an allowance loses readings, which may be peaks. A long one holds no answer back and keeps no more entries, since a reading only costs by how late it really is. But it does let in more readings whose dates are wrongly in the past.
 - **It may exceed the retention period,** but a reading from before `horizon` is still refused as `:expired`.
