@@ -65,6 +65,24 @@ test "no peak is lost from any clocks that are up to a second ahead" (reports: [
     expect panel(tracker, now - 24h) == "{peak} on the roof"
   }
 }
+
+fn say(edit tracker: Temperatures, second: Int, degrees: Int) -> Text {
+  receive(edit tracker, noon, Moment.from_seconds(second), F64(degrees), "roof")
+}
+
+test "a record reaches back only as far as is known" {
+  var tracker = Temperatures.new(60s)
+  _ = say(edit tracker, 100, 90)
+  _ = say(edit tracker, 170, 10)
+  tracker.set_retention(300s)
+  expect say(edit tracker, 171, 50) == "Nothing was warmer than the roof for 61 seconds"
+}
+
+test "a stuck sensor isn't called the warmest" {
+  var tracker = Temperatures.new(60s)
+  _ = say(edit tracker, 100, 100)
+  expect say(edit tracker, 101, 100) == "Nothing was warmer than the roof for 60 seconds"
+}
 END
 stet test
 rm src/main.tests
