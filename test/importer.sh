@@ -83,6 +83,31 @@ test "a stuck sensor isn't called the warmest" {
   _ = say(edit tracker, 100, 100)
   expect say(edit tracker, 101, 100) == "Nothing was warmer than the roof for 60 seconds"
 }
+
+type Small = Int where 0 <= it <= 6
+type Step = add(Small, Small) | retain(Small)
+
+test "what the example announces is true of every reading, expired or not" (steps: [Step]) {
+  var tracker = Temperatures.new(3s, allowance: 2s), feed = List<(Int, Int)>(), now = 0
+  for step in steps {
+    if step is :retain(seconds) { tracker.set_retention(seconds * 1s) }
+    :add(offset, degrees) = step else continue
+    at = now + offset - 2
+    said = say(edit tracker, at, degrees)
+    if said.starts_with("Skipped") { continue }
+
+    warmer = feed.filter(reading => reading.1 > degrees).map(reading => reading.0)
+    start = try (warmer + [tracker.horizon.seconds()]).max()
+    expect said == if start > at {
+      "The roof came late, and it's been warmer since"
+    } else {
+      "Nothing was warmer than the roof for {at - start} seconds"
+    }
+
+    feed.push((at, degrees))
+    now = max(now, at)
+  }
+}
 END
 stet test
 rm src/main.tests
