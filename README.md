@@ -28,11 +28,14 @@ fn receive(edit tracker: Temperatures, now: Moment, at: Moment, degrees: F64, pl
     return "Skipped the {place}: {refusal}"
   }
 
-  match standings.high {
-    :record => "The {place} is the warmest so far"
-    :gap(gap) => "The {place} is the warmest in {gap / 1m} minutes"
-    :already_beaten => "The {place} came late, and it's been warmer since"
+  // An equal reading doesn't beat this one, and nothing is known from before the horizon.
+  span = match standings.high {
+    :record => at - tracker.horizon
+    :gap(gap) => gap
+    :already_beaten => return "The {place} came late, and it's been warmer since"
   }
+
+  "Nothing was warmer than the {place} for {span / 1s} seconds"
 }
 
 fn panel(tracker: Temperatures, since: Moment) -> Text {
@@ -68,13 +71,13 @@ fn main() {
 }
 ```
 ```text
-The roof is the warmest so far
+Nothing was warmer than the roof for 86401 seconds
 Skipped the attic: its clock is ahead
-The cellar is the warmest in 160 minutes
-The shed is the warmest in 155 minutes
+Nothing was warmer than the cellar for 9600 seconds
+Nothing was warmer than the shed for 9300 seconds
 The well came late, and it's been warmer since
 Skipped the garage: the reading is older than the one before it
-The porch is the warmest in 179 minutes
+Nothing was warmer than the porch for 10790 seconds
 24.5 on the porch
 31.5 on the roof
 That's too long ago to be sure
@@ -105,6 +108,21 @@ demo/main.stet is a small dashboard that's fed by three delayed sources. Build a
 - **Readings may share a time.** The one that's added last counts as the later. So a falling run with one timestamp is kept whole, though only its first reading can be a high.
 - **Times are believed.** After a reading that's dated in the future, correctly dated ones are refused until they're within the allowance of it. If it's ahead by more than the retention period, everything else expires too, and only a new tracker recovers. Check a time that you don't trust, as the example does.
 - **Answers cover the readings that were accepted.** One can be complete and still miss a peak that was refused, so don't ignore a refusal.
+
+## Telling an equaled record from a broken one
+`:record` only says that no unexpired reading beats this one, so every reading from a stuck sensor is a record. To tell the two apart, look up the high just before you add:
+
+```stet
+// If the reading is then a `:record`, this says whether it only equals the old one.
+pub fn equals_the_high(tracker: Temperatures, at: Moment, degrees: F64) -> Bool {
+  // This window leaves out whatever the add is about to expire.
+  match tracker.high_since(at - tracker.retention) {
+    :complete(high) | :incomplete(high) => high?.value == degrees
+  }
+}
+```
+
+With a retention of a minute, readings of 100, 100 and 101 a second apart are all records. The second equals the record, and the third breaks it.
 
 ## Choosing an allowance
 The allowance is how far one reading can be overtaken by another. So **take the longest delay of any source, add the most that their clocks can disagree, and leave a margin.** For sources that are delayed by up to 200 ms, with clocks within 100 ms of each other, 300 ms is enough and 1 second is comfortable.

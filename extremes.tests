@@ -469,3 +469,10 @@ test "setting a negative retention panics" {
   sim.allow_panics(1)
   expect not can_set(-1us)
 }
+
+test "while a longer retention fills up, a record reaches back only to the horizon" {
+  var tracker = lenient([(100, 90), (170, 10)])
+  tracker.set_retention(300s)
+  expect tracker.add_with_standings(second(171), 50, ()).high == :record
+  expect second(171) - tracker.horizon == 61s
+}

@@ -9,7 +9,7 @@ cd "$project"
 stet new . tool empty
 stet add "$package" local/extremes
 
-# readme_block LANGUAGE prints what the README has in a code block of that language.
+# readme_block LANGUAGE prints what the README has in its code blocks of that language.
 readme_block() {
   awk -v start="\`\`\`$1" '/^```/ { inside = ($0 == start); next } inside' "$package/README.md"
 }
@@ -102,6 +102,32 @@ test "what the example announces is true of every reading, expired or not" (step
       "The roof came late, and it's been warmer since"
     } else {
       "Nothing was warmer than the roof for {at - start} seconds"
+    }
+
+    feed.push((at, degrees))
+    now = max(now, at)
+  }
+}
+
+test "an equaled record is told from a broken one" {
+  var tracker = Temperatures.new(60s)
+  for (second, degrees, is_equal) in [(100, 100.0, false), (101, 100.0, true), (102, 101.0, false)] {
+    at = Moment.from_seconds(second)
+    expect equals_the_high(tracker, at, degrees) == is_equal
+    expect tracker.add_with_standings(at, degrees, "roof").high == :record
+  }
+}
+
+test "a record is equaled exactly when an unexpired reading ties it" (steps: [Step]) {
+  var tracker = Temperatures.new(3s, allowance: 2s), feed = List<(Moment, Int)>(), now = noon
+  for step in steps {
+    if step is :retain(seconds) { tracker.set_retention(seconds * 1s) }
+    :add(offset, degrees) = step else continue
+    at = now + (offset - 2) * 1s
+    is_equal = equals_the_high(tracker, at, F64(degrees))
+    standings = tracker.add_with_standings(at, F64(degrees), "roof") catch _ { continue }
+    if standings.high == :record {
+      expect is_equal == feed.any(reading => reading.0 >= tracker.horizon and reading.1 == degrees)
     }
 
     feed.push((at, degrees))
