@@ -106,8 +106,16 @@ demo/main.stet is a small dashboard that's fed by three delayed sources. Build a
 - **`add` fails** with `:out_of_order` for a reading that's earlier than `newest` by more than the allowance, `:expired` for one from before the retention period, and `:not_comparable` for a value that is or holds a NaN. Readings may lag behind `advance`.
 - **A late reading** is one that's dated before `newest`. It counts at once, at its own date, and expires by that date. It moves neither the present nor `newest`. In ties and in discarding, "newest" and "later" go by date.
 - **Readings may share a time.** The one that's added last counts as the later. So a falling run with one timestamp is kept whole, though only its first reading can be a high.
-- **Times are believed.** After a reading that's dated in the future, correctly dated ones are refused until they're within the allowance of it. If it's ahead by more than the retention period, everything else expires too, and only a new tracker recovers. Check a time that you don't trust, as the example does.
+- **Times are believed,** so one wrong time can end a tracker. See "When a time is wrong".
 - **Answers cover the readings that were accepted.** One can be complete and still miss a peak that was refused, so don't ignore a refusal.
+
+## When a time is wrong
+A tracker believes both a reading's date and the time that you tell it by `advance`, and its present never moves back.
+
+- **A time that's ahead by more than the retention ends the tracker.** Everything that it held expires, and all correctly dated readings are refused. Neither telling it the right time nor a longer retention undoes that.
+- **A smaller error does harm until the real time catches up.** Readings expire that much early, and the longest panels are incomplete. If it was a reading's date, correct ones are also refused until they're within the allowance of it.
+- **A wall clock can jump,** as when someone sets it or a machine is restored, so `Clock.now()` can be such a time. The example checks each reading against that clock, but trusts the clock itself. If yours may jump, compare how far it has moved with `Clock.monotonic()` before you use it.
+- **To recover, make a new tracker** with the same `retention` and `allowance`, once the clock is right. You need one if `horizon` is later than the real time. Add again any readings that you've kept elsewhere, oldest first. The new tracker knows nothing of the rest, so its records and its complete answers leave them out.
 
 ## Telling an equaled record from a broken one
 `:record` only says that no unexpired reading beats this one, so every reading from a stuck sensor is a record. To tell the two apart, look up the high just before you add:

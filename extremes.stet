@@ -270,6 +270,9 @@ fn Tracker.refusal(self, at: Moment, value: Value) -> Refusal? {
 
 // Lets time pass with no reading, and discards what has expired by `now`. A time before the present
 // changes nothing. Readings from before `now` can still be added, since a feed may lag the clock.
+//
+// `now` is believed. After a time far in the future, as from a wall clock that jumps, correctly
+// dated readings are refused as expired, and only a new tracker recovers.
 pub fn Tracker.advance(edit self, now: Moment) {
   claim @horizon == max(old @horizon, now - @retention) and @present == max(old @present, now)
   claim identical(@feed, old @feed) and @retention == old @retention

@@ -71,6 +71,19 @@ test "a reading that's dated far ahead expires the rest, and answers say so" {
   expect tracker.high_since(second(100)) is :incomplete(some(high)) and high.payload == "ahead"
 }
 
+test "after it's told a time far ahead, only a new tracker accepts correct readings" {
+  var tracker = five_readings()
+  tracker.advance(second(100_000))
+  tracker.advance(second(141))
+  tracker.set_retention(1_000_000s)
+  expect tracker.add(second(141), 99, "peak") fails :expired
+  expect tracker.entry_count() == 0 and tracker.horizon > second(141)
+
+  tracker = Tracker.new(tracker.retention, tracker.allowance)
+  tracker.add(second(141), 4, "after")
+  expect tracker.high_since(second(100)).found()?.payload == "after"
+}
+
 test "a NaN is refused, but an infinity isn't" {
   var tracker = Tracker<F64>.new(60s)
   tracker.add(second(1), F64.infinity(), ())
