@@ -1,7 +1,7 @@
 # Notes
 
 ## Open questions
-- **Should a longer retention reach back at once, where nothing has been lost?** The ticket has it take effect at once, but what has expired is gone, and rule 10 says that the horizon never moves back. So the retention period grows into its new length as time passes. Until then, a time before the horizon makes a query incomplete and a reading expired, and an arrival doesn't look there, even if it's within the new retention. If rule 10 may be relaxed, the horizon could move back as far as the last reading that expired. That would help a tracker that's younger than its old retention, or whose feed has been quiet.
+None.
 
 ## Rules that must always hold
 "Newest", "latest" and "later" go by date. Only among readings of one date is the last one added the later. A reading is late if it's dated before the newest accepted reading. The retention period runs from the horizon to the present. The horizon is the retention before the present, or where it already was if that's later. A reading from before it has expired, for good.
@@ -25,12 +25,13 @@
 17. Late readings that come in order of date take time in proportion to the readings added plus the entries that they pass, even with live readings and queries in between.
 
 ## Other rules
-The owner has decided these five:
+The owner has decided these six:
 - A time in the future is believed, and the caller checks it.
 - An extreme expires when it leaves the retention period, whichever window was asked about.
 - A reading that's beaten only by an earlier one of the same date is kept.
 - An arrival that only expired readings beat is a record since the start of the retention period.
 - `add` goes on reporting an already beaten reading as a gap of 0s, so that older programs still compile.
+- A longer retention doesn't reach back, even where nothing was lost.
 
 The rest are ours:
 - A query from before the retention period is incomplete even if no reading has expired yet. A tracker that has never been given a time answers `:complete(none)` to every query.

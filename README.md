@@ -100,7 +100,7 @@ demo/main.stet is a small dashboard that's fed by three delayed sources. Build a
 | `entry_count()` | How many entries the two queues hold. |
 
 - **The present** is the latest time that `add` or `advance` has accepted. The retention period starts at `horizon`, which is normally `retention` before it, and includes both ends.
-- **A longer retention fills up as time passes.** What has expired is gone, so `horizon` never moves back. It stays where it is until the present is the new retention past it. Go from a day to a week, and a query for the last week is incomplete for six more days, though it finds all that's held. A reading from before `horizon` is still refused.
+- **A longer retention fills up as time passes.** `horizon` never moves back, even if no reading has expired yet. It stays where it is until the present is the new retention past it. Go from a day to a week, and a query for the last week is incomplete for six more days, though it finds all that's held. A reading from before `horizon` is still refused.
 - **`expires_after`** is the last moment at which an extreme is in the retention period, unless the retention is changed first. It leaves a shorter window after `at + window`.
 - **An arrival looks back as far as `horizon`.** So none means a record for `at - horizon`, which is less than `retention` if the reading lags behind `advance`, or a longer retention is still filling up.
 - **`add` fails** with `:out_of_order` for a reading that's earlier than `newest` by more than the allowance, `:expired` for one from before the retention period, and `:not_comparable` for a value that is or holds a NaN. Readings may lag behind `advance`.

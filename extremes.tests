@@ -489,3 +489,11 @@ test "while a longer retention fills up, a record reaches back only to the horiz
   expect tracker.add_with_standings(second(171), 50, ()).high == :record
   expect second(171) - tracker.horizon == 61s
 }
+
+test "a longer retention doesn't reach back, even where nothing was lost" {
+  var tracker = Tracker<Int>.new(60s, allowance: 100s)
+  tracker.add(second(100), 90, ())
+  tracker.set_retention(300s)
+  expect tracker.high_since(second(0)) is :incomplete(some(high)) and high.value == 90
+  expect tracker.add(second(30), 99, ()) fails :expired
+}
