@@ -211,10 +211,6 @@ proof fn parts_are_monotonic<Value: Ordered + Copy, Payload: Copy>(
   require is_monotonic(side, earlier + later)
   claim is_monotonic(side, earlier) and is_monotonic(side, later)
   claim is_ahead_of(side, earlier, later)
-
-  spec kept = earlier + later
-  prove every i in 0..earlier.size { identical(earlier[i], kept[i]) }
-  prove every i in 0..later.size { identical(later[i], kept[earlier.size + i]) }
 }
 
 proof fn joined_is_monotonic<Value: Ordered + Copy, Payload: Copy>(
@@ -340,18 +336,7 @@ pub proof fn arrival_behind<Value: Ordered + Copy, Payload: Copy>(
   claim standing_among(side, kept, arrival.at, arrival.value)
     == standing_among(side, later, arrival.at, arrival.value)
 
-  parts_are_monotonic(side, earlier, later)
-  prove every entry in earlier { outranks(side, entry.value, arrival.value) } by {
-    order_laws(side, entry.value, later[0].value, arrival.value)
-  }
-
   prove identical(those_outranking(side, earlier, arrival.value), earlier)
-  prove survivors.size > 0
-  if is_monotonic(side, survivors + [arrival]) {
-    prove is_ahead_of(side, earlier, survivors)
-    prove is_ahead_of(side, earlier, [arrival])
-    joined_is_monotonic(side, earlier, survivors + [arrival])
-  }
 }
 
 proof fn placed_is_an_insertion<Value: Copy, Payload: Copy>(

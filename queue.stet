@@ -118,8 +118,6 @@ fn Queue.split_after(edit self, at: Moment) {
   }
 
   while @later.first() is some(first) and first.at <= at {
-    invariant identical(@items(), before)
-    invariant @earlier.size == 0 or before[@earlier.size - 1].at <= at
     decreases @later.size
 
     if @later.pop_front() is some(entry) { @earlier.push_back(entry) }
@@ -243,10 +241,6 @@ inline fn Queue.fit_memory(edit self) {
 
 pub fn Queue.extreme_since(self, since: Moment) -> read Reading<Value, Payload>? {
   claim if @is_monotonic() { identical(result, those_since(@items(), since).first()) }
-
-  proof if @is_monotonic() {
-    lemmas.parts_since(@side, @earlier.items(), @later.items(), since)
-  }
 
   first_since(@earlier, since) else first_since(@later, since)
 }
