@@ -82,20 +82,20 @@ pub inline fn Queue.push(edit self, take reading: Reading<Value, Payload>) -> St
       and @is_monotonic()
   }
 
-  standing = if @pushes_until_join > 0
-      and @later.first() is some(next)
-      and @side.beats(next.value, reading.value) {
-    proof if belongs_at_back {
-      lemmas.arrival_behind(@side, @earlier.items(), @later.items(), arrival)
-    }
+  if @later.first() is some(next) {
+    if @pushes_until_join > 0 and @side.beats(next.value, reading.value) {
+      proof if belongs_at_back {
+        lemmas.arrival_behind(@side, @earlier.items(), @later.items(), arrival)
+      }
 
-    @pushes_until_join -= 1
-    push_onto(edit @later, @side, reading)
-  } else {
-    if not @later.is_empty() { @join() }
-    push_onto(edit @earlier, @side, reading)
+      @pushes_until_join -= 1
+    } else {
+      @join()
+    }
   }
 
+  edit back = if @later.is_empty() { @earlier } else { @later }
+  standing = push_onto(edit back, @side, reading)
   @fit_memory()
   standing
 }
@@ -198,10 +198,11 @@ pub inline fn Queue.discard_before(edit self, horizon: Moment) {
     lemmas.parts_since(@side, @earlier.items(), @later.items(), horizon)
   }
 
-  former_count = @entry_count()
-  drop_before(edit @earlier, horizon)
-  drop_before(edit @later, horizon)
-  if @entry_count() < former_count { @fit_memory() }
+  if (@earlier.first() else @later.first()) is some(first) and first.at < horizon {
+    drop_before(edit @earlier, horizon)
+    drop_before(edit @later, horizon)
+    @fit_memory()
+  }
 }
 
 inline fn drop_before<Value: Ordered + Copy + Owned, Payload: Copy + Owned>(
