@@ -68,6 +68,20 @@ fn check_delays() {
   }
 }
 
+// Two sources share a day's steady fall, and one uploads all of its readings at the end.
+fn check_catch_up() {
+  day_count = retention / interval
+  var tracker = Tracker<Int, Int>.new(retention, allowance: retention)
+  for number in 1..day_count by 2 { tracker.add(time_of(number), -number, number) }
+  for number in 0..day_count by 2 { tracker.add(time_of(number), -number, number) }
+  if tracker.entry_count() != 8_640_001 { panic("it holds {tracker.entry_count()} entries") }
+  for number in 0..day_count by 101 {
+    if tracker.high_since(time_of(number)) != answer_for(-1, number) {
+      panic("the high since reading {number} is wrong")
+    }
+  }
+}
+
 // Cutting a day's steady fall down to an hour leaves the extremes of that hour as they were.
 fn check_cut() {
   day_count = retention / interval
@@ -93,5 +107,6 @@ fn main() {
   check_trend(-1)
   check_trend(1)
   check_delays()
+  check_catch_up()
   check_cut()
 }

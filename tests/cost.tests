@@ -181,6 +181,12 @@ test "a change of retention doesn't walk the entries that it keeps" {
   expect feed.tracker.entry_count() == 100_000 + 1
 }
 
+// In a test, one of these entries takes 56 bytes.
+test "giving back memory moves fewer entries than were discarded" {
+  var feed = Feed.full(each(Trend.all), 10_000)
+  expect sim.bytes_allocated(() => feed.shorten(9999)) < 9999 * 56
+}
+
 // An `expect` allocates, so the helpers that this calls have none.
 test "a steady feed needs no more memory, even after a cut" {
   var feed = Feed.full(each(Trend.all), 10_000)
