@@ -143,15 +143,31 @@ The allowance is how far one reading can be overtaken by another. So **take the 
 - **Recent answers can still change.** A late reading can alter the answer for any window that it falls in, even a complete one, and can beat a reading that was already called a record.
 
 ## Cost
-An add takes amortized constant time, and a query is a binary search. A late reading also takes time for each kept entry that's dated after it. A change of retention takes time only for the entries that it discards. bench/main.stet retains a day of Ints at 100 readings a second:
+An add that's in order takes amortized constant time, and a query is a binary search. A change of retention takes amortized constant time for each entry that it discards. bench/main.stet retains a day of Ints at 100 readings a second:
 
 | Values | Entries held | An add | A query |
 |-|-:|-:|-:|
-| Noise | 33 | 40 ns | 20 ns |
-| A steady fall, which is the worst case | 8.6 million, with a peak of 400 MB | 20 ns | 1.4 µs |
-| The same, with each 200 ms of it arriving backwards | 8.6 million | 100 ns | |
+| Noise | 33 | 50 ns | 20 ns |
+| A steady fall, which is the worst case | 8.6 million, with a peak of 400 MB | 35 ns | 1.5 µs |
+| The same, with each 200 ms of it arriving backwards | 8.6 million | 65 ns | |
 
-A queue keeps the memory of its largest size, and reuses it. It also keeps room for the most entries that a late reading has had to pass. It gives both back when one change of retention discards more than half of its entries, so cutting that worst case from a day to an hour leaves about 10 MB.
+**Late readings**
+- **Catch up oldest first.** Late readings that come in order of date take time in proportion to the readings added plus the entries that they pass, even with live readings and queries in between. In the worst case above, an hour that's missing from one of two sources takes about 20 ms.
+- **Any other late reading takes time for each kept entry that's dated after it,** averaged over the feed. So that hour can still take minutes if it's shuffled, or if it alternates with other late readings, such as a second source's backlog or live ones that overtake each other. Merge backlogs by date, or add each in one go.
+
+**Memory**
+- **It follows the entries that are held now,** whether the others were beaten, expired or cut. Beyond a small fixed amount, it's at most a fixed multiple of what they need. A steady feed needs no new memory.
+- **Any add, `advance` or `set_retention` may pause to give memory back,** when a queue falls below a quarter of its largest size. That averages out to a constant for each entry discarded. Emptying the worst case, with Text payloads, takes about 0.3 seconds.
+- **A copy takes time and memory for each entry that's held now,** with its value and payload. That's about a microsecond for 5 entries, and half a second for the worst case with Text payloads.
+
+## Sharing a tracker in a server
+Don't keep a tracker in `shared_state`, which copies it for each change. Put it behind a locked port, whose calls use the one tracker in place, from any core:
+
+```stet
+locked port SharedTemperatures = Temperatures { add, advance, high_since, low_since }
+```
+
+Put `with SharedTemperatures = new_temperatures() { … }` around the call that starts the server's cores, and have handlers call `SharedTemperatures.add(at, degrees, place)`. Each call holds the lock, so a pause holds up the other callers. Calls that belong together, such as looking up the high and then adding, go in one `atomic SharedTemperatures { … }` block.
 
 ## What's proved
 These rules cover the readings that were accepted. The retention period runs from `horizon` to the present, and a reading from before it has expired. While a longer retention is filling up, that period is shorter than `retention`, so a "record" may have been beaten within the new retention.
@@ -183,9 +199,10 @@ The proofs are checked for values of Int, F64, Text, `List<Int>` and `(Int, F64)
 If you add to this package, a new `edit self` method has to keep the first rule under "Every call", and can't hide an accepted reading from the proofs. A plain function, or a method that returns a new tracker, isn't held to that. A new method is only proved to end once proved.stet calls it.
 
 ## What's only tested
-- **Cost.** A query's work is logarithmic in the length of a queue, and an add's is amortized constant. A late reading's doesn't grow with the entries before it, apart from those that it discards. A change of retention's doesn't grow with the entries that it keeps. A queue that has been full allocates no more, unless a late reading has more entries to pass than any before it, or a change of retention frees its memory. These are tested with Ints, by counting work and not time (tests/cost.tests and test/cost.sh). The times and the amounts of memory above are only measured.
+- **Cost.** A query's work is logarithmic in the length of a queue, and an add's is amortized constant. Averaged over the feed, a late reading's doesn't grow with the entries before it, apart from those that it discards, and a change of retention's doesn't grow with the entries that it keeps. A catch-up in order of date doesn't pass the later entries again for each reading. Memory follows the entries, going by what a copy allocates, and a steady feed allocates nothing. These are tested with Ints, by counting work and bytes (tests/cost.tests, tests/memory.tests and test/cost.sh). The times and the amounts of memory above are only measured.
 - **Other types of value,** such as records, arrays, trees and Decimals. test/importer.sh releases and runs a program that tracks some, and the example above. It checks that neither release has a claim to prove.
+- **The code on this page.** test/importer.sh tries it with clocks that are ahead, checks what it says of records, and shares a tracker among cores.
 - **The wording of a refusal.**
 - **That programs from before there were allowances still compile.** test/importer.sh releases one.
 
-tests/scan.tests also compares the whole package with a separate model, and test/full_day.stet checks the worst case at its real size, in order, delayed and cut down to an hour.
+tests/scan.tests also compares the whole package with a separate model, and test/full_day.stet checks the worst case at its real size, in order, delayed, caught up and cut down to an hour.

@@ -33,6 +33,8 @@ diff expected.txt printed.txt
 
 # Callers copy the example, so it has to be right for other readings too.
 cat > src/main.tests <<'END'
+import cores
+
 const noon = Moment.from_seconds(1_800_014_400)
 
 test "a peak from a clock that's a little ahead shows in a complete day's panel" {
@@ -132,6 +134,25 @@ test "a record is equaled exactly when an unexpired reading ties it" (steps: [St
 
     feed.push((at, degrees))
     now = max(now, at)
+  }
+}
+
+test "several cores share one tracker" {
+  with SharedTemperatures = new_temperatures() {
+    _ = cores.map([0, 1, 2, 3], source => {
+      for number in source..400 by 4 {
+        at = noon + number * 1ms
+        atomic SharedTemperatures {
+          SharedTemperatures.advance(at)
+          _ = SharedTemperatures.add(at, F64(-number), "roof")
+        }
+      }
+    })
+
+    for number in 0..400 {
+      answer = SharedTemperatures.high_since(noon + number * 1ms)
+      expect answer is :complete(some(high)) and high.value == F64(-number)
+    }
   }
 }
 END
