@@ -1,5 +1,7 @@
 # Reviews
 
+The owner has since decided all nine questions below. README.md and NOTES.md say what holds today.
+
 ## 2027-01-06, at ad2b554
 **No bug found.** I tried these from a separate project that imports the package:
 - 5,500 random runs against a scan of my own, with late readings, many ties, shared dates and changes of retention, of which about 24,000 discarded most of the entries. The values were Ints, floats, Texts, records, lists and Durations. Every refusal, standing, answer and entry count that I compared agreed.
