@@ -1,7 +1,13 @@
+// Worked cases of each rule, by subject. The helpers come first.
+
 import sim
 import tasks
 
 fn second(n: Int) -> Moment { Moment.from_seconds(n) }
+
+fn extreme_of(value: Int, at: Int, expires_after: Int) -> Extreme<Int> {
+  Extreme { at: second(at), value, payload: (), expires_after: second(expires_after) }
+}
 
 // The extreme in an answer that has to be complete.
 fn Answer.found<Value: Copy, Payload: Copy>(self) -> Extreme<Value, Payload>? {
@@ -19,6 +25,32 @@ fn five_readings() -> Tracker<Int, Text> {
   tracker
 }
 
+// A tracker that retains a minute, after it's given each (time, value).
+fn tracker_with(readings: [(Int, Int)], allowance: Duration = 0s) -> Tracker<Int> {
+  var tracker = Tracker<Int>.new(60s, allowance)
+  for (at, value) in readings { tracker.add(second(at), value, ()) }
+  tracker
+}
+
+// What a tracker says to a reading, after one at 100 and with its present at `now`.
+fn refusal_of(now: Int, at: Int, value: F64) -> Refusal? {
+  var tracker = Tracker<F64>.new(60s)
+  tracker.add(second(100), 1.0, ()) catch _ { panic("the first reading is valid") }
+  tracker.advance(second(now))
+  tracker.add(second(at), value, ()) catch reason { return reason }
+  none
+}
+
+fn panics(call: fn()) -> Bool {
+  tasks.isolated(() => call()) catch tasks.StopReport(_) { return true }
+  false
+}
+
+data Version { major: Int, name: Text }
+Version is Ordered
+
+// ---- Queries
+
 test "one tracker answers for every window" {
   tracker = five_readings()
   for (since, high, low) in [(100, "a", "b"), (101, "c", "b"), (120, "c", "d"), (140, "e", "e")] {
@@ -32,12 +64,48 @@ test "a window with no readings has no extreme" {
   expect Tracker<Int>.new(60s).low_since(second(0)) is :complete(none)
 }
 
+test "a query that reaches past the retention period is incomplete" {
+  var tracker = five_readings()
+  tracker.add(second(175), 4, "f")
+  expect tracker.low_since(second(115)).found()?.payload == "d"
+  expect tracker.low_since(second(115) - 1us) is :incomplete(some(low)) and low.payload == "d"
+}
+
+test "a value can be an ordered record" {
+  var tracker = Tracker<Version>.new(60s)
+  for (major, name) in [(2, "ash"), (10, "birch"), (10, "alder")] {
+    tracker.add(second(1), Version { major, name }, ())
+  }
+
+  expect tracker.high_since(second(0)).found()?.value == Version { major: 10, name: "birch" }
+  expect tracker.low_since(second(0)).found()?.value == Version { major: 2, name: "ash" }
+}
+
+// ---- Ties and shared times
+
 test "a tie goes to the reading that was added last, even at the same time" {
   var tracker = Tracker<Int, Text>.new(60s)
   tracker.add(second(1), 5, "older")
   tracker.add(second(each(1, 2)), 5, "newer")
   expect tracker.high_since(second(0)).found()?.payload == "newer"
   expect tracker.low_since(second(0)).found()?.payload == "newer"
+}
+
+test "a tie goes by date, and then by arrival" {
+  var tracker = Tracker<Int, Text>.new(60s, allowance: 5s)
+  tracker.add(second(100), 7, "a")
+  tracker.add(second(104), 3, "")
+  tied = Standings { high: :record, low: :already_beaten }
+  expect tracker.add_with_standings(second(100), 7, "b") == tied
+  expect tracker.add_with_standings(second(99), 7, "c") == tied
+  expect tracker.high_since(second(99)).found()?.payload == "b"
+}
+
+test "the two zeros of a float tie" {
+  var tracker = Tracker<F64, Text>.new(60s)
+  tracker.add(second(1), 0.0, "older")
+  tracker.add(second(2), -0.0, "newer")
+  expect tracker.high_since(second(0)).found()?.payload == "newer"
 }
 
 test "a reading is kept if only an earlier one at the same time beats it" {
@@ -49,12 +117,128 @@ test "a reading is kept if only an earlier one at the same time beats it" {
   expect tracker.entry_count() == 3 + 1
 }
 
+// ---- Expiry
+
+test "an extreme lasts until the moment that it said, and no longer" {
+  var tracker = five_readings()
+  peak = Extreme<Int, Text> { at: second(100), value: 9, payload: "a", expires_after: second(160) }
+  expect tracker.high_since(second(100)) == :complete(peak)
+
+  tracker.advance(peak.expires_after)
+  expect tracker.high_since(tracker.horizon) == :complete(peak)
+
+  tracker.advance(peak.expires_after + 1us)
+  expect tracker.high_since(tracker.horizon).found()?.payload == "c"
+}
+
+test "a quiet spell empties the tracker, and turning the clock back doesn't hide that" {
+  var tracker = five_readings()
+  tracker.advance(second(201))
+  expect tracker.entry_count() == 0
+
+  tracker.advance(second(140))
+  expect tracker.high_since(second(140)) is :incomplete(none)
+  expect tracker.high_since(second(141)) is :complete(none)
+}
+
+test "a long steady fall keeps one retention period of readings" {
+  var tracker = Tracker<Int>.new(60s)
+  for n in 0..10_000 { tracker.add(second(n), -n, ()) }
+  expect tracker.entry_count() == 61 + 1
+}
+
+test "a retention of zero keeps only the present moment" {
+  var tracker = Tracker<Int>.new(0s)
+  for (at, value) in [(1, 9), (2, 5), (2, 3)] { tracker.add(second(at), value, ()) }
+  expect tracker.high_since(second(2)).found()?.value == 5
+  expect tracker.high_since(second(1)) is :incomplete(some(high)) and high.value == 5
+}
+
+test "the longest retention keeps a reading from the first Moment to the last" {
+  longest = Duration.from_seconds(Int.max_value())
+  last_moment = Moment.epoch() + longest
+  var tracker = Tracker<Int>.new(longest)
+  tracker.add(earliest_moment, Int.max_value(), ())
+  tracker.add(last_moment, Int.min_value(), ())
+  high = try tracker.high_since(earliest_moment).found()
+  expect high.at == earliest_moment and high.expires_after == last_moment
+}
+
+// ---- Refusals
+
+// Every combination of the three reasons.
+test refusal_of {
+  100, 100, 2.0       => none
+  100, 100, 0.0 / 0.0 => :not_comparable
+  100, 99, 2.0        => :out_of_order
+  100, 99, 0.0 / 0.0  => :not_comparable
+  200, 139, 2.0       => :expired
+  200, 139, 0.0 / 0.0 => :not_comparable
+  200, 99, 2.0        => :out_of_order  // It has expired too.
+  200, 99, 0.0 / 0.0  => :not_comparable
+}
+
+test "each refusal says what was wrong" {
+  expect "{Refusal.not_comparable}" == "the reading's value can't be compared with others"
+  expect "{Refusal.out_of_order}" == "the reading is older than the one before it"
+  expect "{Refusal.expired}" == "the reading is older than the retention period"
+}
+
 test "a reading that's out of order is refused, and changes nothing" {
   var tracker = five_readings()
   expect tracker.add(second(140) - 1us, 99, "late") fails :out_of_order
   expect tracker.high_since(second(100)).found()?.payload == "a"
   expect tracker.newest == second(140)
 }
+
+test "with no allowance, a late peak is refused" {
+  var tracker = Tracker<Int>.new(60s)
+  tracker.add(second(100), 10, ())
+  tracker.add(second(103), 12, ())
+  expect tracker.add(second(101), 50, ()) fails :out_of_order
+  expect tracker.high_since(second(100)).found()?.value == 12
+}
+
+test "the allowance is measured from the newest reading, and advancing uses none of it" {
+  var tracker = Tracker<F64>.new(60s, allowance: 5s)
+  tracker.add(second(100), 1.0, ())
+  tracker.add(second(95), 1.0, ())
+  expect tracker.add(second(95) - 1us, 1.0, ()) fails :out_of_order
+
+  tracker.advance(second(130))
+  tracker.add(second(96), 1.0, ())
+
+  tracker.advance(second(158))
+  tracker.add(second(98), 1.0, ())
+  expect tracker.add(second(97), 1.0, ()) fails :expired
+  expect tracker.add(second(94), 1.0, ()) fails :out_of_order
+  expect tracker.add(second(94), 0.0 / 0.0, ()) fails :not_comparable
+}
+
+test "a feed may lag the clock by as much as the retention period" {
+  var tracker = five_readings()
+  tracker.advance(second(300))
+  expect tracker.add(second(240) - 1us, 2, "too old") fails :expired
+  tracker.add(second(240), 2, "just in time")
+  expect tracker.high_since(second(240)).found()?.payload == "just in time"
+  expect tracker.horizon == second(240)
+}
+
+test "a NaN is refused, but an infinity isn't" {
+  var tracker = Tracker<F64>.new(60s)
+  tracker.add(second(1), F64.infinity(), ())
+  expect tracker.add(second(999), 0.0 / 0.0, ()) fails :not_comparable
+  tracker.add(second(2), -F64.infinity(), ())
+  expect tracker.high_since(second(0)).found()?.value == F64.infinity()
+  expect tracker.low_since(second(0)).found()?.value == -F64.infinity()
+}
+
+test "a NaN inside a value is refused too" {
+  var tracker = Tracker<(Int, F64)>.new(60s)
+  expect tracker.add(second(1), (1, 0.0 / 0.0), ()) fails :not_comparable
+}
+
+// ---- Times that are wrong
 
 test "a reading that's dated a little ahead shuts out others until its time" {
   var tracker = five_readings()
@@ -84,157 +268,17 @@ test "after it's told a time far ahead, only a new tracker accepts correct readi
   expect tracker.high_since(second(100)).found()?.payload == "after"
 }
 
-test "a NaN is refused, but an infinity isn't" {
-  var tracker = Tracker<F64>.new(60s)
-  tracker.add(second(1), F64.infinity(), ())
-  expect tracker.add(second(999), 0.0 / 0.0, ()) fails :not_comparable
-  tracker.add(second(2), -F64.infinity(), ())
-  expect tracker.high_since(second(0)).found()?.value == F64.infinity()
-  expect tracker.low_since(second(0)).found()?.value == -F64.infinity()
-}
+// ---- What an arrival is told
 
-test "a NaN inside a value is refused too" {
-  var tracker = Tracker<(Int, F64)>.new(60s)
-  expect tracker.add(second(1), (1, 0.0 / 0.0), ()) fails :not_comparable
-}
-
-// What a tracker says to a reading, after one at 100 and with its present at `now`.
-fn refusal_of(now: Int, at: Int, value: F64) -> Refusal? {
-  var tracker = Tracker<F64>.new(60s)
-  tracker.add(second(100), 1.0, ()) catch _ { panic("the first reading is valid") }
-  tracker.advance(second(now))
-  tracker.add(second(at), value, ()) catch reason { return reason }
-  none
-}
-
-// Every combination of the three reasons.
-test refusal_of {
-  100, 100, 2.0       => none
-  100, 100, 0.0 / 0.0 => :not_comparable
-  100, 99, 2.0        => :out_of_order
-  100, 99, 0.0 / 0.0  => :not_comparable
-  200, 139, 2.0       => :expired
-  200, 139, 0.0 / 0.0 => :not_comparable
-  200, 99, 2.0        => :out_of_order  // It has expired too.
-  200, 99, 0.0 / 0.0  => :not_comparable
-}
-
-test "each refusal says what was wrong" {
-  expect "{Refusal.not_comparable}" == "the reading's value can't be compared with others"
-  expect "{Refusal.out_of_order}" == "the reading is older than the one before it"
-  expect "{Refusal.expired}" == "the reading is older than the retention period"
-}
-
-test "the two zeros of a float tie" {
-  var tracker = Tracker<F64, Text>.new(60s)
-  tracker.add(second(1), 0.0, "older")
-  tracker.add(second(2), -0.0, "newer")
-  expect tracker.high_since(second(0)).found()?.payload == "newer"
-}
-
-data Version { major: Int, name: Text }
-Version is Ordered
-
-test "a value can be an ordered record" {
-  var tracker = Tracker<Version>.new(60s)
-  for (major, name) in [(2, "ash"), (10, "birch"), (10, "alder")] {
-    tracker.add(second(1), Version { major, name }, ())
-  }
-
-  expect tracker.high_since(second(0)).found()?.value == Version { major: 10, name: "birch" }
-  expect tracker.low_since(second(0)).found()?.value == Version { major: 2, name: "ash" }
-}
-
-test "an extreme lasts until the moment that it said, and no longer" {
-  var tracker = five_readings()
-  peak = Extreme<Int, Text> { at: second(100), value: 9, payload: "a", expires_after: second(160) }
-  expect tracker.high_since(second(100)) == :complete(peak)
-
-  tracker.advance(peak.expires_after)
-  expect tracker.high_since(tracker.horizon) == :complete(peak)
-
-  tracker.advance(peak.expires_after + 1us)
-  expect tracker.high_since(tracker.horizon).found()?.payload == "c"
-}
-
-test "a query that reaches past the retention period is incomplete" {
-  var tracker = five_readings()
-  tracker.add(second(175), 4, "f")
-  expect tracker.low_since(second(115)).found()?.payload == "d"
-  expect tracker.low_since(second(115) - 1us) is :incomplete(some(low)) and low.payload == "d"
-}
-
-test "a quiet spell empties the tracker, and turning the clock back doesn't hide that" {
-  var tracker = five_readings()
-  tracker.advance(second(201))
-  expect tracker.entry_count() == 0
-
-  tracker.advance(second(140))
-  expect tracker.high_since(second(140)) is :incomplete(none)
-  expect tracker.high_since(second(141)) is :complete(none)
-}
-
-test "a feed may lag the clock by as much as the retention period" {
-  var tracker = five_readings()
-  tracker.advance(second(300))
-  expect tracker.add(second(240) - 1us, 2, "too old") fails :expired
-  tracker.add(second(240), 2, "just in time")
-  expect tracker.high_since(second(240)).found()?.payload == "just in time"
-  expect tracker.horizon == second(240)
-}
-
-test "a retention of zero keeps only the present moment" {
-  var tracker = Tracker<Int>.new(0s)
-  for (at, value) in [(1, 9), (2, 5), (2, 3)] { tracker.add(second(at), value, ()) }
-  expect tracker.high_since(second(2)).found()?.value == 5
-  expect tracker.high_since(second(1)) is :incomplete(some(high)) and high.value == 5
-}
-
-fn can_make(retention: Duration, allowance: Duration = 0s) -> Bool {
-  tasks.isolated(() => { _ = Tracker<Int>.new(retention, allowance) }) catch tasks.StopReport(_) {
-    return false
-  }
-
-  true
-}
-
-test "a negative retention panics" {
-  expect can_make(0s)
-  sim.allow_panics(1)
-  expect not can_make(-1us)
-}
-
-test "a negative allowance panics, and one that's longer than the retention doesn't" {
-  expect can_make(60s, 0s) and can_make(60s, 1h)
-  sim.allow_panics(1)
-  expect not can_make(60s, -1us)
-}
-
-test "the longest retention keeps a reading from the first Moment to the last" {
-  longest = Duration.from_seconds(Int.max_value())
-  last_moment = Moment.epoch() + longest
-  var tracker = Tracker<Int>.new(longest)
-  tracker.add(earliest_moment, Int.max_value(), ())
-  tracker.add(last_moment, Int.min_value(), ())
-  high = try tracker.high_since(earliest_moment).found()
-  expect high.at == earliest_moment and high.expires_after == last_moment
-}
-
-test "a long steady fall keeps one retention period of readings" {
+test "nothing has beaten the first arrival" {
   var tracker = Tracker<Int>.new(60s)
-  for n in 0..10_000 { tracker.add(second(n), -n, ()) }
-  expect tracker.entry_count() == 61 + 1
+  expect tracker.add(second(1), 5, ()) == Arrival { since_higher: none, since_lower: none }
 }
 
 test "an arrival learns how long ago it was last beaten, and a tie doesn't count" {
   var tracker = five_readings()
   expect tracker.add(second(145), 5, "f") == Arrival { since_higher: 25s, since_lower: 15s }
   expect tracker.add(second(150), 9, "g") == Arrival { since_higher: none, since_lower: 5s }
-}
-
-test "nothing has beaten the first arrival" {
-  var tracker = Tracker<Int>.new(60s)
-  expect tracker.add(second(1), 5, ()) == Arrival { since_higher: none, since_lower: none }
 }
 
 test "an arrival isn't beaten by a reading that has expired" {
@@ -252,20 +296,42 @@ test "a lagging arrival looks back only as far as the horizon" {
   expect advanced.add(second(101), 1, ()).since_higher is none
 }
 
-// A tracker that allows 5 seconds, after it's given each (time, value).
-fn lenient(readings: [(Int, Int)]) -> Tracker<Int> {
-  var tracker = Tracker<Int>.new(60s, allowance: 5s)
-  for (at, value) in readings { tracker.add(second(at), value, ()) }
-  tracker
+test "a late peak is a record on one side, and already beaten on the other" {
+  var tracker = tracker_with([(100, 10), (103, 12)], allowance: 5s)
+  expect tracker.add_with_standings(second(101), 50, ())
+    == Standings { high: :record, low: :already_beaten }
 }
 
+test "a late reading that's equaled isn't beaten" {
+  var tracker = tracker_with([(100, 9), (104, 5)], allowance: 5s)
+  expect tracker.add_with_standings(second(102), 5, ())
+    == Standings { high: :gap(2s), low: :record }
+  expect tracker.low_since(second(100)).found()?.at == second(104)
+  expect tracker.entry_count() == 3
+}
+
+test "a gap of zero is told apart from being already beaten, and neither is a record" {
+  var tracker = tracker_with([(100, 9), (104, 1)], allowance: 5s)
+  expect tracker.add_with_standings(second(100), 5, ())
+    == Standings { high: :gap(0s), low: :already_beaten }
+  expect tracker.add(second(100), 5, ()) == Arrival { since_higher: 0s, since_lower: 0s }
+}
+
+test "a late reading that only expired ones beat is a record" {
+  var tracker = tracker_with([(100, 9), (104, 1)], allowance: 5s)
+  tracker.advance(second(161))
+  expect tracker.add_with_standings(second(101), 5, ()).high == :record
+}
+
+// ---- Late readings
+
 test "an allowance can be read back, and is zero unless it's given" {
-  expect lenient([(100, 1), (96, 2)]).allowance == 5s
+  expect tracker_with([(100, 1), (96, 2)], allowance: 5s).allowance == 5s
   expect Tracker<Int>.new(60s).allowance == 0s
 }
 
 test "a late peak counts at its own date, and expires by it" {
-  var tracker = lenient([(100, 10), (103, 12)])
+  var tracker = tracker_with([(100, 10), (103, 12)], allowance: 5s)
   expect tracker.add(second(101), 50, ()) == Arrival { since_higher: none, since_lower: 0s }
   expect tracker.newest == second(103) and tracker.horizon == second(43)
 
@@ -281,56 +347,8 @@ test "a late peak counts at its own date, and expires by it" {
   expect tracker.high_since(second(101)) is :incomplete(some(high)) and high.value == 12
 }
 
-test "the allowance is measured from the newest reading, and advancing uses none of it" {
-  var tracker = Tracker<F64>.new(60s, allowance: 5s)
-  tracker.add(second(100), 1.0, ())
-  tracker.add(second(95), 1.0, ())
-  expect tracker.add(second(95) - 1us, 1.0, ()) fails :out_of_order
-
-  tracker.advance(second(130))
-  tracker.add(second(96), 1.0, ())
-
-  tracker.advance(second(158))
-  tracker.add(second(98), 1.0, ())
-  expect tracker.add(second(97), 1.0, ()) fails :expired
-  expect tracker.add(second(94), 1.0, ()) fails :out_of_order
-  expect tracker.add(second(94), 0.0 / 0.0, ()) fails :not_comparable
-}
-
-test "with no allowance, a late peak is refused" {
-  var tracker = Tracker<Int>.new(60s)
-  tracker.add(second(100), 10, ())
-  tracker.add(second(103), 12, ())
-  expect tracker.add(second(101), 50, ()) fails :out_of_order
-  expect tracker.high_since(second(100)).found()?.value == 12
-}
-
-test "the longest allowance takes a reading from the first Moment after one from the last" {
-  longest = Duration.from_seconds(Int.max_value())
-  var tracker = Tracker<Int>.new(longest, allowance: longest)
-  tracker.add(Moment.epoch() + longest, 1, ())
-  tracker.add(earliest_moment, 2, ())
-  expect tracker.high_since(earliest_moment).found()?.at == earliest_moment
-}
-
-test "a late peak is a record on one side, and already beaten on the other" {
-  var tracker = lenient([(100, 10), (103, 12)])
-  expect tracker.add_with_standings(second(101), 50, ())
-    == Standings { high: :record, low: :already_beaten }
-}
-
-test "a tie goes by date, and then by arrival" {
-  var tracker = Tracker<Int, Text>.new(60s, allowance: 5s)
-  tracker.add(second(100), 7, "a")
-  tracker.add(second(104), 3, "")
-  tied = Standings { high: :record, low: :already_beaten }
-  expect tracker.add_with_standings(second(100), 7, "b") == tied
-  expect tracker.add_with_standings(second(99), 7, "c") == tied
-  expect tracker.high_since(second(99)).found()?.payload == "b"
-}
-
 test "a late reading discards from the middle of a queue, and isn't kept if it's beaten" {
-  var tracker = lenient([(100, 90), (102, 40), (104, 30), (106, 20)])
+  var tracker = tracker_with([(100, 90), (102, 40), (104, 30), (106, 20)], allowance: 5s)
   expect tracker.entry_count() == 5
 
   expect tracker.add_with_standings(second(103), 50, ())
@@ -343,29 +361,18 @@ test "a late reading discards from the middle of a queue, and isn't kept if it's
   expect tracker.entry_count() == 5
 }
 
-test "a late reading that's equaled isn't beaten" {
-  var tracker = lenient([(100, 9), (104, 5)])
-  expect tracker.add_with_standings(second(102), 5, ())
-    == Standings { high: :gap(2s), low: :record }
-  expect tracker.low_since(second(100)).found()?.at == second(104)
-  expect tracker.entry_count() == 3
+test "the longest allowance takes a reading from the first Moment after one from the last" {
+  longest = Duration.from_seconds(Int.max_value())
+  var tracker = Tracker<Int>.new(longest, allowance: longest)
+  tracker.add(Moment.epoch() + longest, 1, ())
+  tracker.add(earliest_moment, 2, ())
+  expect tracker.high_since(earliest_moment).found()?.at == earliest_moment
 }
 
-test "a gap of zero is told apart from being already beaten, and neither is a record" {
-  var tracker = lenient([(100, 9), (104, 1)])
-  expect tracker.add_with_standings(second(100), 5, ())
-    == Standings { high: :gap(0s), low: :already_beaten }
-  expect tracker.add(second(100), 5, ()) == Arrival { since_higher: 0s, since_lower: 0s }
-}
-
-test "a late reading that only expired ones beat is a record" {
-  var tracker = lenient([(100, 9), (104, 1)])
-  tracker.advance(second(161))
-  expect tracker.add_with_standings(second(101), 5, ()).high == :record
-}
+// ---- Changing the retention
 
 test "a shorter retention discards what has expired under it at once" {
-  var tracker = lenient([(100, 90), (130, 40), (150, 20)])
+  var tracker = tracker_with([(100, 90), (130, 40), (150, 20)])
   expect tracker.entry_count() == 4
 
   tracker.set_retention(30s)
@@ -374,12 +381,8 @@ test "a shorter retention discards what has expired under it at once" {
   expect tracker.high_since(second(100)) is :incomplete(some(high)) and high.value == 40
 }
 
-fn extreme_of(value: Int, at: Int, expires_after: Int) -> Extreme<Int> {
-  Extreme { at: second(at), value, payload: (), expires_after: second(expires_after) }
-}
-
 test "a shortened retention period includes both of its ends, and may be zero" {
-  var tracker = lenient([(100, 90), (130, 40), (150, 20)])
+  var tracker = tracker_with([(100, 90), (130, 40), (150, 20)])
   tracker.set_retention(20s)
   expect tracker.high_since(second(130)) == :complete(extreme_of(40, at: 130, expires_after: 150))
 
@@ -392,7 +395,7 @@ test "a shortened retention period includes both of its ends, and may be zero" {
 }
 
 test "a longer retention keeps the readings that are already held for longer" {
-  var tracker = lenient([(100, 90), (130, 40)])
+  var tracker = tracker_with([(100, 90), (130, 40)])
   tracker.set_retention(300s)
   peak = extreme_of(90, at: 100, expires_after: 400)
   expect tracker.high_since(second(100)) == :complete(peak)
@@ -404,7 +407,7 @@ test "a longer retention keeps the readings that are already held for longer" {
 }
 
 test "a longer retention doesn't hide that a peak has already expired" {
-  var tracker = lenient([(100, 90), (170, 40)])
+  var tracker = tracker_with([(100, 90), (170, 40)])
   tracker.set_retention(300s)
   rest = extreme_of(40, at: 170, expires_after: 470)
   expect tracker.high_since(second(100)) == :incomplete(rest)
@@ -417,8 +420,16 @@ test "a longer retention doesn't hide that a peak has already expired" {
   }
 }
 
+test "a longer retention doesn't reach back, even where nothing was lost" {
+  var tracker = Tracker<Int>.new(60s, allowance: 100s)
+  tracker.add(second(100), 90, ())
+  tracker.set_retention(300s)
+  expect tracker.high_since(second(0)) is :incomplete(some(high)) and high.value == 90
+  expect tracker.add(second(30), 99, ()) fails :expired
+}
+
 test "undoing a shorter retention brings back neither its readings nor their times" {
-  var tracker = lenient([(97, 90), (100, 10)])
+  var tracker = tracker_with([(97, 90), (100, 10)], allowance: 5s)
   tracker.set_retention(2s)
   tracker.set_retention(60s)
   expect tracker.high_since(second(97)) is :incomplete(some(high)) and high.value == 10
@@ -428,8 +439,17 @@ test "undoing a shorter retention brings back neither its readings nor their tim
   tracker.add(second(98), 50, ())
 }
 
+test "a second change of retention counts back from the same present" {
+  var tracker = tracker_with([(100, 90), (130, 40)])
+  tracker.advance(second(140))
+  tracker.set_retention(each(300s, Duration.from_seconds(Int.max_value())))
+  tracker.set_retention(25s)
+  expect tracker.high_since(second(115)) == :complete(extreme_of(40, at: 130, expires_after: 155))
+  expect tracker.high_since(second(114)) is :incomplete(_)
+}
+
 test "an arrival looks back by the new retention" {
-  var tracker = lenient([(100, 90)])
+  var tracker = tracker_with([(100, 90)])
   tracker.set_retention(300s)
   expect tracker.add_with_standings(second(380), 50, ()).high == :gap(280s)
 
@@ -438,8 +458,15 @@ test "an arrival looks back by the new retention" {
     == Standings { high: :record, low: :gap(1s) }
 }
 
+test "while a longer retention fills up, a record reaches back only to the horizon" {
+  var tracker = tracker_with([(100, 90), (170, 10)])
+  tracker.set_retention(300s)
+  expect tracker.add_with_standings(second(171), 50, ()).high == :record
+  expect second(171) - tracker.horizon == 61s
+}
+
 test "a late reading expires by the new retention, and the allowance is as it was" {
-  var tracker = lenient([(100, 10)])
+  var tracker = tracker_with([(100, 10)], allowance: 5s)
   tracker.set_retention(2s)
   tracker.add(second(98), 10, ())
   expect tracker.add(second(97), 10, ()) fails :expired
@@ -447,17 +474,8 @@ test "a late reading expires by the new retention, and the allowance is as it wa
   expect tracker.allowance == 5s and tracker.newest == second(100)
 }
 
-test "a second change of retention counts back from the same present" {
-  var tracker = lenient([(100, 90), (130, 40)])
-  tracker.advance(second(140))
-  tracker.set_retention(each(300s, Duration.from_seconds(Int.max_value())))
-  tracker.set_retention(25s)
-  expect tracker.high_since(second(115)) == :complete(extreme_of(40, at: 130, expires_after: 155))
-  expect tracker.high_since(second(114)) is :incomplete(_)
-}
-
 test "a tracker that has never been given a time just takes the new retention" {
-  var tracker = lenient([])
+  var tracker = tracker_with([])
   tracker.set_retention(10s)
   expect tracker.high_since(each(second(0), earliest_moment)) is :complete(none)
 
@@ -466,34 +484,25 @@ test "a tracker that has never been given a time just takes the new retention" {
   expect tracker.high_since(second(89)) is :incomplete(_)
 }
 
-fn can_set(retention: Duration) -> Bool {
-  tasks.isolated(() => {
-    var tracker = lenient([(100, 5)]) catch _ { panic("the reading is valid") }
-    tracker.set_retention(retention)
-  }) catch tasks.StopReport(_) {
-    return false
-  }
+// ---- Negative durations
 
-  true
+test "a negative retention panics" {
+  retention = each(0s, -1us)
+  sim.allow_panics(1)
+  expect panics(() => { _ = Tracker<Int>.new(retention) }) == (retention < 0s)
+}
+
+test "a negative allowance panics, and one that's longer than the retention doesn't" {
+  allowance = each(0s, 1h, -1us)
+  sim.allow_panics(1)
+  expect panics(() => { _ = Tracker<Int>.new(60s, allowance) }) == (allowance < 0s)
 }
 
 test "setting a negative retention panics" {
-  expect can_set(0s)
+  retention = each(0s, -1us)
   sim.allow_panics(1)
-  expect not can_set(-1us)
-}
-
-test "while a longer retention fills up, a record reaches back only to the horizon" {
-  var tracker = lenient([(100, 90), (170, 10)])
-  tracker.set_retention(300s)
-  expect tracker.add_with_standings(second(171), 50, ()).high == :record
-  expect second(171) - tracker.horizon == 61s
-}
-
-test "a longer retention doesn't reach back, even where nothing was lost" {
-  var tracker = Tracker<Int>.new(60s, allowance: 100s)
-  tracker.add(second(100), 90, ())
-  tracker.set_retention(300s)
-  expect tracker.high_since(second(0)) is :incomplete(some(high)) and high.value == 90
-  expect tracker.add(second(30), 99, ()) fails :expired
+  expect panics(() => {
+    var tracker = tracker_with([(100, 5)]) catch _ { panic("the reading is valid") }
+    tracker.set_retention(retention)
+  }) == (retention < 0s)
 }
