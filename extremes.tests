@@ -361,12 +361,58 @@ test "a late reading discards from the middle of a queue, and isn't kept if it's
   expect tracker.entry_count() == 5
 }
 
+test "a late reading can be from before all the others" {
+  var tracker = tracker_with([(120, 70), (130, 50)], allowance: 60s)
+  expect tracker.add_with_standings(second(100), 10, ())
+    == Standings { high: :already_beaten, low: :record }
+  expect tracker.entry_count() == 4
+  expect tracker.low_since(second(100)) == :complete(extreme_of(10, at: 100, expires_after: 160))
+  expect tracker.low_since(second(101)).found()?.value == 50
+}
+
 test "the longest allowance takes a reading from the first Moment after one from the last" {
   longest = Duration.from_seconds(Int.max_value())
   var tracker = Tracker<Int>.new(longest, allowance: longest)
   tracker.add(Moment.epoch() + longest, 1, ())
   tracker.add(earliest_moment, 2, ())
   expect tracker.high_since(earliest_moment).found()?.at == earliest_moment
+}
+
+// ---- Catching up
+
+test "two backlogs can alternate" {
+  var tracker = tracker_with([(110, 90), (120, 70), (130, 50), (140, 30)], allowance: 60s)
+  for (at, value, gap) in [(115, 80, 5s), (135, 40, 5s), (116, 75, 1s), (136, 45, 6s)] {
+    expect tracker.add_with_standings(second(at), value, ())
+      == Standings { high: :gap(gap), low: :already_beaten }
+  }
+
+  expect tracker.entry_count() == 8
+  expect tracker.high_since(second(131)) == :complete(extreme_of(45, at: 136, expires_after: 196))
+}
+
+test "a live reading can equal an entry during a catch-up" {
+  var tracker = tracker_with([(100, 90), (120, 70), (130, 50), (110, 80)], allowance: 60s)
+  expect tracker.add_with_standings(second(131), 70, ())
+    == Standings { high: :gap(21s), low: :gap(1s) }
+  expect tracker.entry_count() == 5
+  expect tracker.high_since(second(111)) == :complete(extreme_of(70, at: 131, expires_after: 191))
+
+  expect tracker.add_with_standings(second(112), 75, ()).high == :gap(2s)
+  expect tracker.high_since(second(111)).found()?.value == 75
+  expect tracker.entry_count() == 6
+}
+
+test "expiry can overtake a catch-up" {
+  var tracker = tracker_with([(100, 90), (120, 70), (130, 50), (110, 80)], allowance: 60s)
+  tracker.advance(second(185))
+  expect tracker.entry_count() == 2
+  expect tracker.high_since(second(100)) is :incomplete(some(high)) and high.value == 50
+
+  expect tracker.add(second(124), 60, ()) fails :expired
+  expect tracker.add_with_standings(second(125), 60, ())
+    == Standings { high: :record, low: :already_beaten }
+  expect tracker.entry_count() == 3
 }
 
 // ---- Changing the retention
@@ -482,6 +528,19 @@ test "a tracker that has never been given a time just takes the new retention" {
   tracker.add(second(100), 5, ())
   expect tracker.high_since(second(90)) is :complete(_)
   expect tracker.high_since(second(89)) is :incomplete(_)
+}
+
+test "a tracker that has only been told the time counts the new retention back from it" {
+  var tracker = tracker_with([])
+  tracker.advance(second(100))
+  tracker.set_retention(10s)
+  expect tracker.newest is none
+  expect tracker.high_since(second(90)) is :complete(none)
+  expect tracker.high_since(second(89)) is :incomplete(none)
+
+  expect tracker.add(second(89), 5, ()) fails :expired
+  expect tracker.add_with_standings(second(90), 5, ()) == Standings { high: :record, low: :record }
+  expect tracker.high_since(second(90)) == :complete(extreme_of(5, at: 90, expires_after: 100))
 }
 
 // ---- Negative durations
