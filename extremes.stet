@@ -139,42 +139,10 @@ pub fn Tracker.add(
   take value: Value,
   take payload: Payload,
 ) -> ignorable Arrival fails Refusal {
-  // Only a NaN, an expired reading or one that's out of order is refused, and that changes nothing.
-  claim fails
-    == (old value != old value
-      or at < old @horizon
-      or any earlier in old @feed { earlier.at - at > @allowance })
-  claim if fails { identical(self, old self) }
+  spec arrival = Reading { at, value: old value, payload: old payload }
 
-  // The reason is the first that applies. So a NaN is never blamed on its time, which would invite
-  // the caller to send it again with a later one.
-  claim if fails reason {
-    reason
-      == if old value != old value {
-        :not_comparable
-      } else if any earlier in old @feed { earlier.at - at > @allowance } {
-        :out_of_order
-      } else {
-        :expired
-      }
-  }
-
-  claim if succeeds {
-    identical(@feed, old @feed + [Reading { at, value: old value, payload: old payload }])
-  }
-
-  claim if succeeds { @horizon == max(old @horizon, at - @retention) }
-  claim if succeeds { @present == max(old @present, at) }
-  claim @retention == old @retention
-
-  // A late reading moves neither the present nor the newest reading's time.
-  claim if succeeds {
-    if old @newest is some(newest) and at < newest {
-      @newest == newest and @horizon == old @horizon and @present == old @present
-    } else {
-      @newest == at
-    }
-  }
+  claim if fails reason { @has_refused(old self, arrival, reason) }
+  claim if succeeds { @has_accepted(old self, arrival) }
 
   // The arrival is told what a scan of the unexpired readings would tell it.
   claim if succeeds {
@@ -200,42 +168,10 @@ pub fn Tracker.add_with_standings(
   take value: Value,
   take payload: Payload,
 ) -> Standings fails Refusal {
-  // Only a NaN, an expired reading or one that's out of order is refused, and that changes nothing.
-  claim fails
-    == (old value != old value
-      or at < old @horizon
-      or any earlier in old @feed { earlier.at - at > @allowance })
-  claim if fails { identical(self, old self) }
+  spec arrival = Reading { at, value: old value, payload: old payload }
 
-  // The reason is the first that applies. So a NaN is never blamed on its time, which would invite
-  // the caller to send it again with a later one.
-  claim if fails reason {
-    reason
-      == if old value != old value {
-        :not_comparable
-      } else if any earlier in old @feed { earlier.at - at > @allowance } {
-        :out_of_order
-      } else {
-        :expired
-      }
-  }
-
-  claim if succeeds {
-    identical(@feed, old @feed + [Reading { at, value: old value, payload: old payload }])
-  }
-
-  claim if succeeds { @horizon == max(old @horizon, at - @retention) }
-  claim if succeeds { @present == max(old @present, at) }
-  claim @retention == old @retention
-
-  // A late reading moves neither the present nor the newest reading's time.
-  claim if succeeds {
-    if old @newest is some(newest) and at < newest {
-      @newest == newest and @horizon == old @horizon and @present == old @present
-    } else {
-      @newest == at
-    }
-  }
+  claim if fails reason { @has_refused(old self, arrival, reason) }
+  claim if succeeds { @has_accepted(old self, arrival) }
 
   // The reading is told what a scan of the unexpired ones would tell it.
   claim if succeeds {
@@ -364,6 +300,44 @@ pub fn Tracker.entry_count(self) -> Int {
       + contenders(:low, by_date(@feed), @horizon).size
 
   @highs.entry_count() + @lows.entry_count()
+}
+
+// Only a NaN, a reading that's out of order or an expired one is refused, for the first reason that
+// applies. So a NaN is never blamed on its time, which would invite the caller to send it again
+// with a later one. This goes by the whole feed, and is kept apart from `refusal`, which it checks.
+spec fn Tracker.expected_refusal(self, arrival: Reading<Value, Payload>) -> Refusal? {
+  if arrival.value != arrival.value { return :not_comparable }
+  if any earlier in @feed { earlier.at - arrival.at > @allowance } { return :out_of_order }
+  if arrival.at < @horizon { :expired } else { none }
+}
+
+// The reading had to be refused for this reason, and nothing has changed.
+spec fn Tracker.has_refused(
+  self,
+  before: Tracker<Value, Payload>,
+  arrival: Reading<Value, Payload>,
+  reason: Refusal,
+) -> Bool {
+  before.expected_refusal(arrival) == reason and identical(self, before)
+}
+
+// There was no reason to refuse the reading. It has joined the feed, and time has moved up to its
+// date. A late one has moved neither the present, the horizon nor `newest`.
+spec fn Tracker.has_accepted(
+  self,
+  before: Tracker<Value, Payload>,
+  arrival: Reading<Value, Payload>,
+) -> Bool {
+  before.expected_refusal(arrival) is none
+    and identical(@feed, before.feed + [arrival])
+    and @horizon == max(before.horizon, arrival.at - @retention)
+    and @present == max(before.present, arrival.at)
+    and @retention == before.retention
+    and if before.newest is some(newest) and arrival.at < newest {
+      @newest == newest and @horizon == before.horizon and @present == before.present
+    } else {
+      @newest == arrival.at
+    }
 }
 
 // The answer is what a scan of the unexpired readings finds, and is incomplete exactly when the
