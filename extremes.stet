@@ -213,13 +213,7 @@ pub fn Tracker.advance(edit self, now: Moment) {
   claim @horizon == max(old @horizon, now - @retention) and @present == max(old @present, now)
   claim identical(@feed, old @feed) and @retention == old @retention
 
-  @present = max(@present, now)
-  horizon = max(@horizon, now - @retention)
-  proof lemmas.contenders_since(:high, by_date(@feed), @horizon, horizon)
-  proof lemmas.contenders_since(:low, by_date(@feed), @horizon, horizon)
-  @horizon = horizon
-  @highs.discard_before(@horizon)
-  @lows.discard_before(@horizon)
+  @advance_keeping(now, @retention)
 }
 
 // Changes the retention, for the readings that are already held too. A shorter one discards what
@@ -232,10 +226,21 @@ pub fn Tracker.set_retention(edit self, retention: Retention) {
   claim @present == old @present and @newest == old @newest and identical(@feed, old @feed)
   claim if retention == old @retention { identical(self, old self) }
 
-  horizon = max(@horizon, @present - retention)
+  // This can't set the retention and then call `advance`. The tracker's claims have to hold at each
+  // call, and the horizon would be too far back for a shorter retention. So it discards first.
+  if retention < @retention { @advance_keeping(@present, retention) }
+  @retention = retention
+}
+
+// Moves the present up to `now`, and discards what's dated more than `span` before `now`.
+inline fn Tracker.advance_keeping(edit self, now: Moment, span: Retention) {
+  require span <= @retention
+  claim @horizon == max(old @horizon, now - span) and @present == max(old @present, now)
+
+  @present = max(@present, now)
+  horizon = max(@horizon, now - span)
   proof lemmas.contenders_since(:high, by_date(@feed), @horizon, horizon)
   proof lemmas.contenders_since(:low, by_date(@feed), @horizon, horizon)
-  @retention = retention
   @horizon = horizon
   @highs.discard_before(@horizon)
   @lows.discard_before(@horizon)
