@@ -190,7 +190,7 @@ pub fn Tracker.add_with_standings(
   proof lemmas.queue_after_arrival(:low, by_date(@feed), @horizon, reading)
   @feed = proof_only(@feed + [reading])
   if @newest is some(newest) and at < newest {
-    return Standings { high: @highs.insert(reading), low: @lows.insert(reading) }
+    return Standings { high: @highs.insert_late(reading), low: @lows.insert_late(reading) }
   }
 
   @newest = at
@@ -237,11 +237,11 @@ inline fn Tracker.advance_keeping(edit self, now: Moment, span: Retention) {
   require span <= @retention
   claim @horizon == max(old @horizon, now - span) and @present == max(old @present, now)
 
-  @present = max(@present, now)
   horizon = max(@horizon, now - span)
   proof lemmas.contenders_since(:high, by_date(@feed), @horizon, horizon)
   proof lemmas.contenders_since(:low, by_date(@feed), @horizon, horizon)
   @horizon = horizon
+  @present = max(@present, now)
   @highs.discard_before(@horizon)
   @lows.discard_before(@horizon)
 }

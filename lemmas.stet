@@ -2,8 +2,8 @@
 
 import ./readings { Reading, Side }
 import ./rules {
-  by_date, placed, contenders, is_monotonic, is_valid_feed, kept_with, outranks, scan,
-  standing_among, those_after, those_outranking, those_since, those_until,
+  belongs_at_back, by_date, placed, contenders, is_monotonic, is_valid_feed, kept_with, outranks,
+  scan, standing_among, those_after, those_outranking, those_since, those_until,
 }
 
 // The prover finds these laws of order by itself for a number or a text, but for a list they have
@@ -323,8 +323,7 @@ pub proof fn arrival_behind<Value: Ordered + Copy, Payload: Copy>(
   spec kept = earlier + later
   spec survivors = those_outranking(side, later, arrival.value)
 
-  require is_monotonic(side, kept), arrival.value == arrival.value
-  require every entry in kept { entry.at <= arrival.at }
+  require belongs_at_back(side, kept, arrival)
   require later.size > 0 and outranks(side, later[0].value, arrival.value)
 
   claim is_monotonic(side, later) and every entry in later { entry.at <= arrival.at }

@@ -8,20 +8,31 @@
 
 import ./lemmas
 import ./readings { Reading, Side, Standing }
-import ./rules { kept_with, outranks, standing_among, those_outranking, those_since }
+import ./rules {
+  belongs_at_back, kept_with, outranks, standing_among, those_outranking, those_since,
+}
 
 // A queue that stays this short keeps its memory, so that a noisy feed doesn't keep asking for it.
 const short_size = 256
 
-// Its entries are in two parts, split where the last late reading went. So a source that's catching
-// up can carry on from there, while live readings go on the back.
+// Its entries are in two parts, split where the last late reading went. A late reading goes on the
+// back of `earlier`, and a live one, which is any that isn't late, on the back of the whole queue.
+//
+// That's what makes a catch-up cheap. Its first reading moves all the later-dated entries into
+// `later`. Each of the next only moves back those that it passes, so an entry moves twice in the
+// whole catch-up, and not twice for each late reading.
+//
+// The split can't stay for good. A steady feed would drain `earlier` and grow `later`, which would
+// need new memory. But a join moves all of `later`, and the next late reading would move it all
+// again. So if `later` has n entries, the queue waits for n live readings in a row before it joins
+// the parts. Joining and splitting again then come to a few moves for each of those readings.
 pub type Queue<Value: Ordered + Copy + Owned, Payload: Copy + Owned> {
   pub readonly side: Side,
   earlier: Deque<Reading<Value, Payload>> = Deque(),
-  // It's empty while the feed is in order.
+  // It's empty while the queue isn't split.
   later: Deque<Reading<Value, Payload>> = Deque(),
-  // How many more live readings `later` takes before the parts are joined again. There are as many
-  // as it had entries, which pays for joining the parts, and for splitting them once more.
+  // How many more live readings `later` takes before the parts are joined. Each late reading starts
+  // the count again.
   pushes_until_join: Size = 0,
   // The most entries that it has held since it last gave back memory.
   largest_size: Int = 0,
@@ -35,9 +46,9 @@ pub fn Queue.new(side: Side) -> Queue<Value, Payload> { Queue { side } }
 
 pub fn Queue.entry_count(self) -> Int { @earlier.size + @later.size }
 
-// Adds a reading after all those of its date or earlier, and discards any of them that it equals or
-// beats. It isn't kept if a later-dated one equals or beats it.
-pub fn Queue.insert(edit self, take reading: Reading<Value, Payload>) -> Standing {
+// Adds a late reading after all those of its date or earlier, and discards any of them that it
+// equals or beats. It isn't kept if a later-dated one equals or beats it.
+pub fn Queue.insert_late(edit self, take reading: Reading<Value, Payload>) -> Standing {
   spec before = old @items()
   spec arrival = old reading
   spec is_valid = (old self).is_monotonic() and arrival.value == arrival.value
@@ -53,9 +64,7 @@ pub fn Queue.insert(edit self, take reading: Reading<Value, Payload>) -> Standin
     lemmas.arrival_between(@side, @earlier.items(), @later.items(), arrival)
   }
 
-  // Making room now spares the live readings from asking for memory.
-  @pushes_until_join = @later.size
-  @later.reserve(@pushes_until_join)
+  @postpone_join()
 
   // The first of the later-dated ones beats the rest, so it's the only one to compare with.
   if @later.first() is some(next) and not @side.beats(reading.value, next.value) {
@@ -72,26 +81,17 @@ pub fn Queue.insert(edit self, take reading: Reading<Value, Payload>) -> Standin
 pub inline fn Queue.push(edit self, take reading: Reading<Value, Payload>) -> Standing {
   spec before = old @items()
   spec arrival = old reading
-  spec belongs_at_back = (old self).is_monotonic()
-    and arrival.value == arrival.value
-    and every kept in before { kept.at <= arrival.at }
+  spec is_valid = belongs_at_back(old @side, before, arrival)
 
-  claim if belongs_at_back {
+  claim if is_valid {
     identical(@items(), those_outranking(old @side, before, arrival.value) + [arrival])
       and result == standing_among(old @side, before, arrival.at, arrival.value)
       and @is_monotonic()
   }
 
-  if @later.first() is some(next) {
-    if @pushes_until_join > 0 and @side.beats(next.value, reading.value) {
-      proof if belongs_at_back {
-        lemmas.arrival_behind(@side, @earlier.items(), @later.items(), arrival)
-      }
-
-      @pushes_until_join -= 1
-    } else {
-      @join()
-    }
+  @join_if_due(reading.value)
+  proof if is_valid and @later.size > 0 {
+    lemmas.arrival_behind(@side, @earlier.items(), @later.items(), arrival)
   }
 
   edit back = if @later.is_empty() { @earlier } else { @later }
@@ -124,6 +124,25 @@ fn Queue.split_after(edit self, at: Moment) {
   }
 }
 
+// Keeps the queue split for as many live readings as `later` has entries.
+inline fn Queue.postpone_join(edit self) {
+  live_count = @later.size
+  @pushes_until_join = live_count
+
+  // Each of those may add an entry to `later`. Making room now spares them from asking for memory.
+  @later.reserve(live_count)
+}
+
+// Gets the queue ready for a live reading of this value, which then only has one part to change.
+inline fn Queue.join_if_due(edit self, value: Value) {
+  first = @later.first() else return
+
+  // A reading that equals or beats `first` may discard from `earlier` too, so it can't wait. That
+  // join is cheap, since it only moves entries that are about to go.
+  can_wait = @pushes_until_join > 0 and @side.beats(first.value, value)
+  if can_wait { @pushes_until_join -= 1 } else { @join() }
+}
+
 // Moves every entry into `earlier`.
 fn Queue.join(edit self) {
   claim identical(@earlier.items(), old @items()) and @later.size == 0
@@ -144,11 +163,9 @@ inline fn push_onto<Value: Ordered + Copy + Owned, Payload: Copy + Owned>(
 ) -> Standing {
   spec before = old entries.items()
   spec survivors = those_outranking(side, before, (old reading).value)
-  spec belongs_at_back = rules.is_monotonic(side, before)
-    and (old reading).value == (old reading).value
-    and every kept in before { kept.at <= (old reading).at }
+  spec is_valid = belongs_at_back(side, before, old reading)
 
-  claim if belongs_at_back {
+  claim if is_valid {
     identical(entries.items(), survivors + [old reading])
       and result == standing_among(side, before, (old reading).at, (old reading).value)
       and rules.is_monotonic(side, entries.items())
@@ -171,7 +188,7 @@ inline fn push_onto<Value: Ordered + Copy + Owned, Payload: Copy + Owned>(
       entries.pop_back()
     }
 
-    proof if belongs_at_back {
+    proof if is_valid {
       lemmas.survivors_are_a_prefix(side, before, entries.size - 1, reading.value)
     }
 
@@ -198,6 +215,8 @@ pub inline fn Queue.discard_before(edit self, horizon: Moment) {
     lemmas.parts_since(@side, @earlier.items(), @later.items(), horizon)
   }
 
+  // This check is only for speed. Every add comes here, and one with nothing to expire then looks
+  // at a single entry.
   if (@earlier.first() else @later.first()) is some(first) and first.at < horizon {
     drop_before(edit @earlier, horizon)
     drop_before(edit @later, horizon)
@@ -223,21 +242,33 @@ inline fn drop_before<Value: Ordered + Copy + Owned, Payload: Copy + Owned>(
   }
 }
 
-// Frees the spare memory once three quarters of the entries have gone. That takes time for the
-// whole allocation, which then comes to a constant for each entry that went. Call it whenever the
-// number of entries changes.
+// Keeps the queue's memory in proportion to its entries. Call it whenever their number changes.
 inline fn Queue.fit_memory(edit self) {
   claim identical(@items(), old @items())
 
   size = @entry_count()
   if size > @largest_size {
     @largest_size = size
-  } else if @largest_size > short_size and size < @largest_size / 4 {
-    @join()
-    @earlier.shrink_to_fit()
-    @later.shrink_to_fit()
-    @largest_size = size
+  } else if @is_mostly_empty() {
+    @give_back_memory()
   }
+}
+
+// Giving back memory takes time for the whole allocation. Once three quarters of the entries have
+// gone, that comes to a constant for each of them.
+inline fn Queue.is_mostly_empty(self) -> Bool {
+  @largest_size > short_size and @entry_count() < @largest_size / 4
+}
+
+inline fn Queue.give_back_memory(edit self) {
+  claim identical(@items(), old @items())
+
+  // Shrinking takes away the room that `postpone_join` made. If the queue stayed split, the next
+  // live reading would have to ask for memory, even in a steady feed.
+  @join()
+  @earlier.shrink_to_fit()
+  @later.shrink_to_fit()
+  @largest_size = @entry_count()
 }
 
 pub fn Queue.extreme_since(self, since: Moment) -> read Reading<Value, Payload>? {

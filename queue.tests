@@ -34,7 +34,7 @@ test "the extreme since a time counts a reading at that very time" {
 // Inserts a reading among highs of 90, 70, 50 and 30, which are a second apart from the epoch on.
 fn after_inserting(ms: Int, value: Int) -> (Standing, List<Int>) {
   var queue = queue_of(:high, [90, 70, 50, 30])
-  standing = queue.insert(Reading { at: Moment.from_ms(ms), value, payload: () })
+  standing = queue.insert_late(Reading { at: Moment.from_ms(ms), value, payload: () })
   (standing, queue.entries().map(reading => reading.value))
 }
 

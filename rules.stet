@@ -23,6 +23,17 @@ pub spec fn is_monotonic<Value: Ordered, Payload>(
   }
 }
 
+// The queue is in order, and the arrival holds no NaN and is dated no earlier than any entry.
+pub spec fn belongs_at_back<Value: Ordered, Payload>(
+  side: Side,
+  kept: [Reading<Value, Payload>],
+  arrival: Reading<Value, Payload>,
+) -> Bool {
+  is_monotonic(side, kept)
+    and arrival.value == arrival.value
+    and every entry in kept { entry.at <= arrival.at }
+}
+
 pub spec fn those_since<Value: Copy, Payload: Copy>(
   feed: [Reading<Value, Payload>],
   since: Moment,
