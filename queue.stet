@@ -249,15 +249,11 @@ inline fn Queue.fit_memory(edit self) {
   size = @entry_count()
   if size > @largest_size {
     @largest_size = size
-  } else if @is_mostly_empty() {
+  } else if @largest_size > short_size and size < @largest_size / 4 {
+    // This takes time for the whole allocation. Three quarters of the entries have gone, so that
+    // comes to a constant for each of them.
     @give_back_memory()
   }
-}
-
-// Giving back memory takes time for the whole allocation. Once three quarters of the entries have
-// gone, that comes to a constant for each of them.
-inline fn Queue.is_mostly_empty(self) -> Bool {
-  @largest_size > short_size and @entry_count() < @largest_size / 4
 }
 
 inline fn Queue.give_back_memory(edit self) {

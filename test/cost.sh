@@ -1,5 +1,5 @@
 #!/bin/sh
-# Checks how the cost of each call grows with the length of a queue, using tests/cost.tests.
+# Checks how the cost of each call grows with the length of a queue, using tests/feed.tests.
 # It counts work and not time, so a slow or busy machine gets the same numbers.
 set -eu
 
@@ -11,7 +11,7 @@ constant=105
 
 # work LINE prints the work that a line of Stet takes.
 work() {
-  if ! report=$(stet eval tests/cost.tests --cost "$1"); then
+  if ! report=$(stet eval tests/feed.tests --cost "$1"); then
     echo "$report" >&2
     exit 1
   fi

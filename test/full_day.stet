@@ -4,13 +4,11 @@
 
 import extremes { Answer, Extreme, Tracker }
 import random
+import /tests/timeline { day_count, interval, time_of }
 
-const interval = 10ms
 const retention = 24h
 const reading_count = 30h / interval
 const first_kept = reading_count - 1 - retention / interval
-
-fn time_of(number: Int) -> Moment { Moment.epoch() + number * interval }
 
 fn answer_for(slope: Int, number: Int) -> Answer<Int, Int> {
   at = time_of(number)
@@ -35,7 +33,6 @@ fn check_trend(slope: Int) {
 // A day's steady fall gives the same answers whether or not each reading is delayed by up to 200
 // ms.
 fn check_delays() {
-  day_count = retention / interval
   longest_delay = 200ms / interval
   var in_order = Tracker<Int, Int>.new(retention)
   var delayed = Tracker<Int, Int>.new(retention, allowance: 1s)
@@ -70,7 +67,6 @@ fn check_delays() {
 
 // Two sources share a day's steady fall, and one uploads all of its readings at the end.
 fn check_catch_up() {
-  day_count = retention / interval
   var tracker = Tracker<Int, Int>.new(retention, allowance: retention)
   for number in 1..day_count by 2 { tracker.add(time_of(number), -number, number) }
   for number in 0..day_count by 2 { tracker.add(time_of(number), -number, number) }
@@ -84,7 +80,6 @@ fn check_catch_up() {
 
 // Cutting a day's steady fall down to an hour leaves the extremes of that hour as they were.
 fn check_cut() {
-  day_count = retention / interval
   var tracker = Tracker<Int, Int>.new(retention)
   for number in 0..day_count { tracker.add(time_of(number), -number, number) }
 

@@ -1,12 +1,21 @@
-// Checks that a tracker's memory follows the entries that it holds now.
+// Checks that a tracker's memory follows the entries that it holds now, and that a steady feed
+// needs no more.
 
 import extremes { Tracker }
 import sim
+import ./feed { Feed, Trend }
+import ./timeline { day_count, interval, time_of }
 
-const interval = 10ms
-const day_count = 24h / interval
+// What an entry takes in a queue of Ints, whether its payload is an Int or nothing.
+const entry_bytes = 32
 
-fn time_of(number: Int) -> Moment { Moment.epoch() + number * interval }
+// Giving back memory allocates more than that for each entry that it moves, since
+// `Deque.shrink_to_fit` also asks for the 24 bytes of a bare reading.
+const moved_entry_bytes = entry_bytes + 24
+
+// The most that a tracker may hold.
+const fixed_bytes = 100_000
+const bytes_per_entry = 24 * entry_bytes
 
 // A test can't see what's held, but a copy asks for as much again, with the spare room.
 fn bytes_held<Payload: Copy + Owned>(tracker: Tracker<Int, Payload>) -> Int {
@@ -21,6 +30,19 @@ fn days_fall() -> Tracker<Int> {
   for number in 0..day_count { tracker.add(time_of(number), -number, ()) }
   tracker
 }
+
+// A step's size is a power of two, so that a short list of them has both long and short queues.
+type Scale = Int where 0 <= it <= 14
+type Slope = Int where -1 <= it <= 1
+
+type Step =
+  | run(Scale, Slope)
+  | jump(Scale, Slope)
+  | late(Scale, Slope)
+  | wait(Scale)
+  | retain(Scale)
+
+// ---- What a tracker holds
 
 test "a day's fall leaves no memory behind once it's beaten" {
   set_time_limit(120s)
@@ -45,21 +67,6 @@ test "cutting a day to an hour in steps gives back most of its memory" {
   expect tracker.entry_count() == 360_002
   expect bytes_held(tracker) <= before / 4
 }
-
-// A step's size is a power of two, so that a short list of them has both long and short queues.
-type Scale = Int where 0 <= it <= 14
-type Slope = Int where -1 <= it <= 1
-
-type Step =
-  | run(Scale, Slope)
-  | jump(Scale, Slope)
-  | late(Scale, Slope)
-  | wait(Scale)
-  | retain(Scale)
-
-// These allow 24 times the 32 bytes that an entry takes.
-const fixed_bytes = 100_000
-const bytes_per_entry = 768
 
 test "a tracker's memory follows its entries after every step" (steps: [Step; 12]) {
   var tracker = Tracker<Int>.new((1 << 14) * interval, allowance: 24h), now = 0, value = 0
@@ -87,4 +94,56 @@ test "a tracker's memory follows its entries after every step" (steps: [Step; 12
 
     expect bytes_held(tracker) <= fixed_bytes + bytes_per_entry * tracker.entry_count()
   }
+}
+
+// ---- What its calls ask for
+
+test "giving back memory moves fewer entries than were discarded" {
+  var feed = Feed.full(each(Trend.all), 10_000)
+  expect sim.bytes_allocated(() => feed.shorten(9999)) < 9999 * moved_entry_bytes
+}
+
+// An `expect` allocates, so the helpers that this calls have none.
+test "a steady feed needs no more memory, even after a cut" {
+  var feed = Feed.full(each(Trend.all), 10_000)
+  feed.retain(each(10_000, 1000))
+  expect sim.bytes_allocated(() => {
+    feed.add_more(30_000)
+    feed.add_ties(10_000)
+  }) == 0
+}
+
+test "a short queue that empties and fills again needs no more memory" {
+  var feed = Feed.full(each(Trend.all), 256)
+  expect sim.bytes_allocated(() => {
+    feed.go_quiet()
+    feed.add_more(10_000)
+    feed.spike()
+  }) == 0
+}
+
+test "a late reading needs no more memory than an earlier one that was as late" {
+  var feed = Feed.full(each(Trend.all), 1000, allowance: 24h)
+  feed.add_late(1)
+  expect sim.bytes_allocated(() => feed.add_late(10_000)) == 0
+}
+
+test "a steady feed needs no more memory after a late reading" {
+  var feed = Feed.full(each(Trend.all), 1000, allowance: 24h)
+  number = each(0, 300, 500, 990)
+  feed.tracker.add(time_of(number), feed.trend.slope * number, number)
+  feed.retain(each(1000, 200))
+  expect sim.bytes_allocated(() => feed.add_more(10_000)) == 0
+}
+
+// A test can't see memory being freed, but it can see the queue ask for it again.
+test "a queue gives back its memory only once three quarters of its entries have gone" {
+  (kept, is_freed) = each((1000, false), (250, false), (249, true), (1, true))
+  var feed = Feed.full(each(Trend.all), 1000)
+  feed.retain(kept)
+  feed.ask_across(kept)
+
+  feed.retain(1000)
+  expect (sim.bytes_allocated(() => feed.add_more(1000)) > 0) == is_freed
+  feed.ask_across(1000)
 }
