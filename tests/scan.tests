@@ -143,31 +143,23 @@ fn Pair.expect_agreement(self) {
 type Offset = Int where -3 <= it <= 5
 type Level = Int where 0 <= it <= 5
 type ShortRetention = Int where 0 <= it <= 20
-type Step = add(Offset, Level) | advance(Offset)
+type Step = add(Offset, Level) | advance(Offset) | set_retention(ShortRetention)
 
-fn Pair.play(edit self, step: Step) {
-  match step {
-    :add(offset, value) => @add(Row { at: @model.now + offset, value })
-    :advance(offset) => @advance(@model.now + offset)
-  }
+// Few generated lists keep one retention for long, so each is also tried without its changes.
+fn without_changes(steps: [Step]) -> List<Step> {
+  steps.filter(step => step is not :set_retention(_))
 }
 
-test "a tracker agrees with a scan after every step" (retention: ShortRetention, steps: [Step]) {
+test "a tracker agrees with a scan after every step" (
+  retention: ShortRetention,
+  steps: List<Step>,
+) {
   var pair = Pair.new(retention, each(0, 1, 2, 30))
-  for step in steps {
-    pair.play(step)
-    pair.expect_agreement()
-  }
-}
-
-type Action = play(Step) | set_retention(ShortRetention)
-
-test "a tracker agrees with a scan as its retention changes" (actions: [Action]) {
-  var pair = Pair.new(10, each(0, 2, 30))
-  for action in actions {
-    match action {
-      :play(step) => pair.play(step)
-      :set_retention(retention) => pair.set_retention(retention)
+  for step in each(steps, without_changes(steps)) {
+    match step {
+      :add(offset, value) => pair.add(Row { at: pair.model.now + offset, value })
+      :advance(offset) => pair.advance(pair.model.now + offset)
+      :set_retention(changed) => pair.set_retention(changed)
     }
 
     pair.expect_agreement()
@@ -175,34 +167,33 @@ test "a tracker agrees with a scan as its retention changes" (actions: [Action])
 }
 
 // Generated runs are short. These make the queues grow long and wrap around.
+table Walk      | row_count: Int | retention: Int | is_delayed: Bool | changes_retention: Bool {
+  in_order      | 1500           | 200            | false            | false
+  delayed       | 1000           | 200            | true             | false
+  often_expired | 1000           | 10             | true             | false
+  changing      | 1000           | 200            | true             | true
+}
+
 test "a tracker agrees with a scan over a long walk that falls, wanders or rises" {
+  walk = each(Walk.all)
   drift = each(-3, 0, 3)
-  var pair = Pair.new(200), rng = random.new(7), value = 0
-  for count in 1..=1500 {
-    value += drift + rng.below(11) - 5
-    pair.add(Row { at: pair.model.now + rng.below(3), value })
-    if count % 100 == 0 { pair.expect_agreement() }
-  }
-}
+  var pair = Pair.new(walk.retention, allowance: if walk.is_delayed { 20 } else { 0 })
+  var rng = random.new(7), row = Row { at: 0, value: 0 }
+  for count in 1..=walk.row_count {
+    if walk.is_delayed {
+      // A few are delayed by more than the allowance.
+      row.at = count - rng.below(25)
+      row.value = drift * row.at + rng.below(11)
+    } else {
+      row.value += drift + rng.below(11) - 5
+      row.at += rng.below(3)
+    }
 
-test "a tracker agrees with a scan over a long walk whose readings are delayed" {
-  drift = each(-3, 0, 3)
-  var pair = Pair.new(each(200, 10), allowance: 20), rng = random.new(7)
-  for count in 1..=1000 {
-    // A few are delayed by more than the allowance.
-    at = count - rng.below(25)
-    pair.add(Row { at, value: drift * at + rng.below(11) })
-    if count % 100 == 0 { pair.expect_agreement() }
-  }
-}
+    pair.add(row)
+    if walk.changes_retention and count % 100 == 50 {
+      pair.set_retention([10, 200, 60, 0, 150][count / 100 % 5])
+    }
 
-test "a tracker agrees with a scan over a long, delayed walk whose retention changes" {
-  drift = each(-3, 0, 3)
-  var pair = Pair.new(200, allowance: 20), rng = random.new(7)
-  for count in 1..=1000 {
-    at = count - rng.below(25)
-    pair.add(Row { at, value: drift * at + rng.below(11) })
-    if count % 100 == 50 { pair.set_retention([10, 200, 60, 0, 150][count / 100 % 5]) }
     if count % 50 == 0 { pair.expect_agreement() }
   }
 }
@@ -223,70 +214,42 @@ test "a tracker agrees with a scan while a source catches up" {
 }
 
 // This needs no model. A reading's payload is the number of its step.
-test "the order of arrival makes no difference" (retention: ShortRetention, steps: [Step]) {
+test "the order of arrival makes no difference" (retention: ShortRetention, steps: List<Step>) {
   var tracker = Tracker<Int, Int>.new(retention * 1us, each(1us, 2us, 30us))
-  var accepted = List<(Row, Int)>(), now = 0
+  var accepted = List<(Int, Int, Step)>(), now = 0
   tracker.advance(moment(now))
-  for number, step in steps {
+  for number, step in each(steps, without_changes(steps)) {
     match step {
       :add(offset, value) => {
         _ = tracker.add(moment(now + offset), value, number) catch _ { continue }
-        accepted.push((Row { at: now + offset, value }, number))
+        accepted.push((now + offset, number, step))
         now += max(offset, 0)
       }
       :advance(offset) => {
         tracker.advance(moment(now + offset))
         now += max(offset, 0)
       }
+      :set_retention(changed) => {
+        tracker.set_retention(changed * 1us)
+        accepted.push((now, number, step))
+      }
     }
   }
 
   var in_order = Tracker<Int, Int>.new(retention * 1us)
-  for (row, number) in accepted.sorted_by(((row, _)) => row.at) {
-    in_order.add(moment(row.at), row.value, number)
-  }
-
-  in_order.advance(moment(now))
-  expect_same_answers(tracker, in_order, now)
-}
-
-test "the order of arrival makes no difference as the retention changes" (actions: [Action]) {
-  var tracker = Tracker<Int, Int>.new(10us, allowance: 30us)
-  var in_order = Tracker<Int, Int>.new(10us)
-  var accepted = List<(Int, Int, Action)>(), now = 0
-  tracker.advance(moment(now))
-  for number, action in actions {
-    match action {
-      :play(:add(offset, value)) => {
-        _ = tracker.add(moment(now + offset), value, number) catch _ { continue }
-        accepted.push((now + offset, number, action))
-        now += max(offset, 0)
-      }
-      :play(:advance(offset)) => {
-        tracker.advance(moment(now + offset))
-        now += max(offset, 0)
-      }
-      :set_retention(retention) => {
-        tracker.set_retention(retention * 1us)
-        accepted.push((now, number, action))
-      }
+  for (at, number, step) in accepted.sorted_by(entry => entry.0) {
+    if step is :add(_, value) { in_order.add(moment(at), value, number) }
+    if step is :set_retention(changed) {
+      // A change is made at the same present in both.
+      in_order.advance(moment(at))
+      in_order.set_retention(changed * 1us)
     }
   }
 
-  for (at, number, action) in accepted.sorted_by(entry => entry.0) {
-    in_order.advance(moment(at))
-    if action is :play(:add(_, value)) { in_order.add(moment(at), value, number) }
-    if action is :set_retention(retention) { in_order.set_retention(retention * 1us) }
-  }
-
   in_order.advance(moment(now))
-  expect_same_answers(tracker, in_order, now)
-}
-
-fn expect_same_answers(tracker: Tracker<Int, Int>, other: Tracker<Int, Int>, now: Int) {
-  expect tracker.entry_count() == other.entry_count()
+  expect tracker.entry_count() == in_order.entry_count()
   for since in now - tracker.retention.micros() - 2..=now + 1 {
-    expect tracker.high_since(moment(since)) == other.high_since(moment(since))
-    expect tracker.low_since(moment(since)) == other.low_since(moment(since))
+    expect tracker.high_since(moment(since)) == in_order.high_since(moment(since))
+    expect tracker.low_since(moment(since)) == in_order.low_since(moment(since))
   }
 }
