@@ -200,9 +200,9 @@ If you add to this package, a new `edit self` method has to keep the first rule 
 
 ## What's only tested
 - **Cost.** A query's work is logarithmic in the length of a queue, and an add's is amortized constant. Averaged over the feed, a late reading's doesn't grow with the entries before it, apart from those that it discards, and a change of retention's doesn't grow with the entries that it keeps. A catch-up in order of date doesn't pass the later entries again for each reading. Memory follows the entries, going by what a copy allocates, and a steady feed allocates nothing. These are tested with Ints, by counting work and bytes (tests/cost.tests, tests/memory.tests and test/cost.sh). The times and the amounts of memory above are only measured.
-- **Other types of value,** such as records, arrays, trees and Decimals. test/importer.sh releases and runs a program that tracks some, and the example above. It checks that neither release has a claim to prove.
-- **The code on this page.** test/importer.sh tries it with clocks that are ahead, checks what it says of records, and shares a tracker among cores.
+- **Other types of value,** such as records, arrays, trees and Decimals. test/other_types.sh releases and runs a program that tracks some. It checks that the release has no claim to prove.
+- **The code on this page.** test/readme.sh runs it, and tests/user/temperatures.tests tries it with clocks that are ahead, checks what it says of records, and shares a tracker among cores.
 - **The wording of a refusal.**
-- **That programs from before there were allowances still compile.** test/importer.sh releases one.
+- **That programs from before there were allowances still compile.** test/older_program.sh releases one.
 
 tests/scan.tests also compares the whole package with a separate model, and test/full_day.stet checks the worst case at its real size, in order, delayed, caught up and cut down to an hour.
