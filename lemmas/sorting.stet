@@ -1,0 +1,100 @@
+// Sorting by date: where `placed` puts one reading, and so what `by_date` makes of a whole feed.
+
+part of lemmas
+
+proof fn placed_is_an_insertion<Value: Copy, Payload: Copy>(
+  feed: [Reading<Value, Payload>],
+  arrival: Reading<Value, Payload>,
+) {
+  spec place = feed.find_where(reading => reading.at > arrival.at) else feed.size
+
+  claim identical(placed(feed, arrival), feed[..place] + [arrival] + feed[place..])
+
+  if feed.size > 0 { placed_is_an_insertion(feed[1..], arrival) }
+}
+
+proof fn placed_keeps_order<Value: Ordered + Copy, Payload: Copy>(
+  feed: [Reading<Value, Payload>],
+  arrival: Reading<Value, Payload>,
+) {
+  require is_valid_feed(feed), arrival.value == arrival.value
+  claim is_valid_feed(placed(feed, arrival))
+  claim if every reading in feed { reading.at <= arrival.at } {
+    identical(placed(feed, arrival), feed + [arrival])
+  }
+}
+
+proof fn placed_follows_its_date<Value: Ordered + Copy, Payload: Copy>(
+  feed: [Reading<Value, Payload>],
+  arrival: Reading<Value, Payload>,
+  date: Moment,
+) {
+  require is_valid_feed(feed)
+  claim identical(
+    placed(feed, arrival).filter(reading => reading.at == date),
+    (feed + [arrival]).filter(reading => reading.at == date),
+  )
+
+  if feed.size > 0 and feed[0].at <= arrival.at {
+    placed_follows_its_date(feed[1..], arrival, date)
+  } else if arrival.at == date {
+    prove feed.filter(reading => reading.at == date).size == 0
+  }
+}
+
+pub proof fn by_date_has_the_same_readings<Value: Copy, Payload: Copy>(
+  feed: [Reading<Value, Payload>],
+) {
+  claim is_permutation(by_date(feed), feed)
+
+  if feed.last() is some(last) {
+    by_date_has_the_same_readings(feed[..feed.size - 1])
+    placed_is_an_insertion(by_date(feed[..feed.size - 1]), last)
+  }
+}
+
+// This checks the definition of by_date, which the tracker's claims all rest on.
+pub proof fn by_date_is_a_stable_sort<Value: Ordered + Copy, Payload: Copy>(
+  feed: [Reading<Value, Payload>],
+  date: Moment,
+) {
+  require every reading in feed { reading.value == reading.value }
+  claim is_valid_feed(by_date(feed))
+  claim identical(
+    by_date(feed).filter(reading => reading.at == date),
+    feed.filter(reading => reading.at == date),
+  )
+
+  if feed.last() is some(last) {
+    by_date_is_a_stable_sort(feed[..feed.size - 1], date)
+    placed_keeps_order(by_date(feed[..feed.size - 1]), last)
+    placed_follows_its_date(by_date(feed[..feed.size - 1]), last, date)
+  }
+}
+
+pub proof fn by_date_leaves_a_sorted_feed<Value: Ordered + Copy, Payload: Copy>(
+  feed: [Reading<Value, Payload>],
+) {
+  require is_valid_feed(feed)
+  claim identical(by_date(feed), feed)
+
+  if feed.last() is some(last) {
+    by_date_leaves_a_sorted_feed(feed[..feed.size - 1])
+    placed_keeps_order(feed[..feed.size - 1], last)
+  }
+}
+
+pub proof fn feed_after_arrival<Value: Ordered + Copy, Payload: Copy>(
+  feed: [Reading<Value, Payload>],
+  arrival: Reading<Value, Payload>,
+) {
+  spec dated = by_date(feed)
+
+  require is_valid_feed(dated), arrival.value == arrival.value
+
+  claim identical(by_date(feed + [arrival]), placed(dated, arrival))
+  claim is_valid_feed(placed(dated, arrival))
+  claim placed(dated, arrival).last()?.at == max(dated.last()?.at else arrival.at, arrival.at)
+
+  placed_is_an_insertion(dated, arrival)
+}
