@@ -3,6 +3,6 @@
 set -eu
 . tests/user/project.sh
 
-user_program other_types > src/main.stet
+cp "$package/tests/user/other_types/src/main.stet" src/
 release
 out/main

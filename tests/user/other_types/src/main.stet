@@ -1,7 +1,10 @@
 // A user can track any ordered type, and not just those in proved.stet. test/other_types.sh
 // releases and runs this.
+//
+// It has a package.stet of its own, so that it counts as a user's program. As one of the package's,
+// it would have `stet prove` try every claim for these types too, and they're only tested.
 
-import extremes { Standing, Tracker }
+import local/extremes { Standing, Tracker }
 
 data Version { major: Int, name: Text }
 Version is Ordered
