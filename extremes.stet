@@ -8,7 +8,7 @@ import ./lemmas
 import ./queue { Queue }
 import ./readings { Reading, Side }
 import ./rules {
-  by_date, contenders, is_valid_feed, scan, standing_among, those_since, time_since_beaten,
+  by_date, contenders, is_series, scan, standing_among, those_since, time_since_beaten,
 }
 
 // Arithmetic on times stops at the end of their range.
@@ -46,7 +46,7 @@ pub type Tracker<Value: Ordered + Copy + Owned, Payload: Copy + Owned = ()> {
 
   // The other fields agree with the feed, so a reading that isn't late belongs at the back of each
   // queue, and one that is can't move the horizon.
-  claim is_valid_feed(by_date(@feed)) and @newest == by_date(@feed).last()?.at
+  claim is_series(by_date(@feed)) and @newest == by_date(@feed).last()?.at
   claim if @newest is some(newest) { newest <= @present }
   claim @present - @retention <= @horizon <= @present
   claim @highs.side == :high and @lows.side == :low

@@ -20,8 +20,8 @@ part lemmas/split, lemmas/sorting, lemmas/contenders
 
 import ./readings { Reading, Side }
 import ./rules {
-  belongs_at_back, by_date, placed, contenders, is_monotonic, is_valid_feed, kept_with, outranks,
-  scan, standing_among, those_after, those_outranking, those_since, those_until,
+  belongs_at_back, by_date, placed, contenders, is_monotonic, is_series, kept_with, outranks, scan,
+  standing_among, those_after, those_outranking, those_since, those_until,
 }
 
 // The prover finds these laws of order by itself for a number or a text, but for a list they have

@@ -129,10 +129,10 @@ fn announce<Value: Ordered + Copy + Owned, Payload: Copy + Owned>(
   }
 
   proof lemmas.by_date_has_the_same_readings(tracker.all_readings())
-  spec feed = by_date(tracker.all_readings())
+  spec series = by_date(tracker.all_readings())
   arrival = tracker.add(at, value, payload)
-  proof lemmas.last_to_outrank_is_the_latest(:high, feed, tracker.horizon, value)
-  proof lemmas.last_to_outrank_is_the_latest(:low, feed, tracker.horizon, value)
+  proof lemmas.last_to_outrank_is_the_latest(:high, series, tracker.horizon, value)
+  proof lemmas.last_to_outrank_is_the_latest(:low, series, tracker.horizon, value)
   arrival
 }
 
@@ -199,7 +199,7 @@ proof fn standing_is_honest<Value: Ordered + Copy, Payload: Copy>(
 ) {
   spec standing = rules.standing_among(side, rules.those_since(by_date(feed), horizon), at, value)
 
-  require rules.is_valid_feed(by_date(feed))
+  require rules.is_series(by_date(feed))
 
   claim is_honest(standing, side, feed, horizon, at, value)
 
@@ -246,7 +246,7 @@ fn replay_in_order<Value: Ordered + Copy + Owned, Payload: Copy + Owned>(
 
   in_order.advance(present)
   in_order.set_retention(tracker.retention)
-  proof if is_replay { lemmas.by_date_leaves_a_sorted_feed(sorted) }
+  proof if is_replay { lemmas.by_date_leaves_a_series_alone(sorted) }
   in_order
 }
 
@@ -257,18 +257,18 @@ fn show<Value: Ordered + Copy + Owned, Payload: Copy + Owned>(
   side: Side,
   since: Moment,
 ) -> Extreme<Value, Payload>? {
-  spec feed = by_date(tracker.all_readings())
+  spec series = by_date(tracker.all_readings())
 
   claim if result is some(shown) {
-    shown.at >= since and shown.at >= tracker.horizon and any i in 0..feed.size {
+    shown.at >= since and shown.at >= tracker.horizon and any i in 0..series.size {
       identical(
-        (feed[i].at, feed[i].value, feed[i].payload),
+        (series[i].at, series[i].value, series[i].payload),
         (shown.at, shown.value, shown.payload),
-      ) and every newer in feed[i + 1..] { newer.value != shown.value }
+      ) and every newer in series[i + 1..] { newer.value != shown.value }
     }
   }
 
-  proof lemmas.scan_beats_all_newer(side, feed, max(since, tracker.horizon))
+  proof lemmas.scan_beats_all_newer(side, series, max(since, tracker.horizon))
   ask(tracker, side, since)
 }
 

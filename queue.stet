@@ -230,7 +230,7 @@ inline fn drop_before<Value: Ordered + Copy + Owned, Payload: Copy + Owned>(
 ) {
   spec before = old entries.items()
 
-  claim if rules.is_valid_feed(before) { identical(entries.items(), those_since(before, horizon)) }
+  claim if rules.is_series(before) { identical(entries.items(), those_since(before, horizon)) }
 
   while entries.first() is some(first) and first.at < horizon {
     invariant entries.size <= before.size
@@ -277,7 +277,7 @@ fn first_since<Value: Ordered + Copy + Owned, Payload: Copy + Owned>(
   entries: Deque<Reading<Value, Payload>>,
   since: Moment,
 ) -> read Reading<Value, Payload>? {
-  claim if rules.is_valid_feed(entries.items()) {
+  claim if rules.is_series(entries.items()) {
     identical(result, those_since(entries.items(), since).first())
   }
 

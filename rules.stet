@@ -1,4 +1,9 @@
 // The terms that the claims are written in. They share no function with the code that they check.
+//
+// A list of readings goes by one of two names, here and in the proofs:
+// - A feed is in order of arrival.
+// - A series is in order of date, so a "later" reading is one that's further along it. `by_date`
+//   makes one from a feed, and a queue's entries are one too.
 
 import ./readings { Reading, Side, Standing }
 
@@ -6,19 +11,19 @@ pub spec fn outranks<Value: Ordered>(side: Side, value: Value, other: Value) -> 
   if side == :high { other < value } else { value < other }
 }
 
-// The readings are in order of time, and none holds a NaN.
-pub spec fn is_valid_feed<Value: Ordered, Payload>(feed: [Reading<Value, Payload>]) -> Bool {
-  (every reading in feed { reading.value == reading.value }) and every later in 0..feed.size {
-    every earlier in 0..later { feed[earlier].at <= feed[later].at }
+// The readings are in order of date, and none holds a NaN.
+pub spec fn is_series<Value: Ordered, Payload>(series: [Reading<Value, Payload>]) -> Bool {
+  (every reading in series { reading.value == reading.value }) and every later in 0..series.size {
+    every earlier in 0..later { series[earlier].at <= series[later].at }
   }
 }
 
-// The readings are in order of time, and each beats all those behind it.
+// The readings are a series, and each beats all those behind it.
 pub spec fn is_monotonic<Value: Ordered, Payload>(
   side: Side,
   kept: [Reading<Value, Payload>],
 ) -> Bool {
-  is_valid_feed(kept) and every later in 0..kept.size {
+  is_series(kept) and every later in 0..kept.size {
     every earlier in 0..later { outranks(side, kept[earlier].value, kept[later].value) }
   }
 }
@@ -35,28 +40,27 @@ pub spec fn belongs_at_back<Value: Ordered, Payload>(
 }
 
 pub spec fn those_since<Value: Copy, Payload: Copy>(
-  feed: [Reading<Value, Payload>],
+  series: [Reading<Value, Payload>],
   since: Moment,
 ) -> [Reading<Value, Payload>] {
-  feed.filter(reading => reading.at >= since)
+  series.filter(reading => reading.at >= since)
 }
 
 pub spec fn those_until<Value: Copy, Payload: Copy>(
-  feed: [Reading<Value, Payload>],
+  series: [Reading<Value, Payload>],
   at: Moment,
 ) -> [Reading<Value, Payload>] {
-  feed.filter(reading => reading.at <= at)
+  series.filter(reading => reading.at <= at)
 }
 
 pub spec fn those_after<Value: Copy, Payload: Copy>(
-  feed: [Reading<Value, Payload>],
+  series: [Reading<Value, Payload>],
   at: Moment,
 ) -> [Reading<Value, Payload>] {
-  feed.filter(reading => reading.at > at)
+  series.filter(reading => reading.at > at)
 }
 
-// The readings in order of date, with those of one date in their order of arrival. The terms below
-// take a feed in this order, so by "later" they mean further along it.
+// The readings in order of date, with those of one date in their order of arrival.
 pub spec fn by_date<Value: Copy, Payload: Copy>(
   feed: [Reading<Value, Payload>],
 ) -> [Reading<Value, Payload>] {
@@ -64,43 +68,43 @@ pub spec fn by_date<Value: Copy, Payload: Copy>(
   placed(by_date(feed[..feed.size - 1]), last)
 }
 
-// The feed, with the reading put before the first one that's dated after it.
+// The series, with the reading put before the first one that's dated after it.
 pub spec fn placed<Value: Copy, Payload: Copy>(
-  feed: [Reading<Value, Payload>],
+  series: [Reading<Value, Payload>],
   reading: Reading<Value, Payload>,
 ) -> [Reading<Value, Payload>] {
-  first = feed.first() else return [reading]
-  if first.at > reading.at { [reading] + feed } else { [first] + placed(feed[1..], reading) }
+  first = series.first() else return [reading]
+  if first.at > reading.at { [reading] + series } else { [first] + placed(series[1..], reading) }
 }
 
 pub spec fn those_outranking<Value: Ordered + Copy, Payload: Copy>(
   side: Side,
-  feed: [Reading<Value, Payload>],
+  series: [Reading<Value, Payload>],
   value: Value,
 ) -> [Reading<Value, Payload>] {
-  feed.filter(reading => outranks(side, reading.value, value))
+  series.filter(reading => outranks(side, reading.value, value))
 }
 
 // The readings that have to be kept: they haven't expired, and no later one equals or beats them.
 pub spec fn contenders<Value: Ordered + Copy, Payload: Copy>(
   side: Side,
-  feed: [Reading<Value, Payload>],
+  series: [Reading<Value, Payload>],
   horizon: Moment,
 ) -> [Reading<Value, Payload>] {
-  first = feed.first() else return []
-  rest = contenders(side, feed[1..], horizon)
-  is_unmatched = every later in feed[1..] { outranks(side, first.value, later.value) }
+  first = series.first() else return []
+  rest = contenders(side, series[1..], horizon)
+  is_unmatched = every later in series[1..] { outranks(side, first.value, later.value) }
   if first.at >= horizon and is_unmatched { [first] + rest } else { rest }
 }
 
 // The extreme that's found by looking at every reading. An older one only wins by beating the rest.
 pub spec fn scan<Value: Ordered + Copy, Payload: Copy>(
   side: Side,
-  feed: [Reading<Value, Payload>],
+  series: [Reading<Value, Payload>],
   since: Moment,
 ) -> Reading<Value, Payload>? {
-  first = feed.first() else return none
-  best_of_rest = scan(side, feed[1..], since)
+  first = series.first() else return none
+  best_of_rest = scan(side, series[1..], since)
   if first.at < since { return best_of_rest }
   if best_of_rest is some(best) and not outranks(side, first.value, best.value) {
     best
@@ -135,12 +139,12 @@ pub spec fn standing_among<Value: Ordered + Copy, Payload: Copy>(
 // The time from the last unexpired reading that beats `value` until `at`, or 0s if it's after `at`.
 pub spec fn time_since_beaten<Value: Ordered + Copy, Payload: Copy>(
   side: Side,
-  feed: [Reading<Value, Payload>],
+  series: [Reading<Value, Payload>],
   horizon: Moment,
   at: Moment,
   value: Value,
 ) -> Duration? {
-  those_outranking(side, those_since(feed, horizon), value)
+  those_outranking(side, those_since(series, horizon), value)
     .last()
     .map(last => max(at - last.at, 0s))
 }

@@ -3,42 +3,42 @@
 part of lemmas
 
 proof fn placed_is_an_insertion<Value: Copy, Payload: Copy>(
-  feed: [Reading<Value, Payload>],
+  series: [Reading<Value, Payload>],
   arrival: Reading<Value, Payload>,
 ) {
-  spec place = feed.find_where(reading => reading.at > arrival.at) else feed.size
+  spec place = series.find_where(reading => reading.at > arrival.at) else series.size
 
-  claim identical(placed(feed, arrival), feed[..place] + [arrival] + feed[place..])
+  claim identical(placed(series, arrival), series[..place] + [arrival] + series[place..])
 
-  if feed.size > 0 { placed_is_an_insertion(feed[1..], arrival) }
+  if series.size > 0 { placed_is_an_insertion(series[1..], arrival) }
 }
 
 proof fn placed_keeps_order<Value: Ordered + Copy, Payload: Copy>(
-  feed: [Reading<Value, Payload>],
+  series: [Reading<Value, Payload>],
   arrival: Reading<Value, Payload>,
 ) {
-  require is_valid_feed(feed), arrival.value == arrival.value
-  claim is_valid_feed(placed(feed, arrival))
-  claim if every reading in feed { reading.at <= arrival.at } {
-    identical(placed(feed, arrival), feed + [arrival])
+  require is_series(series), arrival.value == arrival.value
+  claim is_series(placed(series, arrival))
+  claim if every reading in series { reading.at <= arrival.at } {
+    identical(placed(series, arrival), series + [arrival])
   }
 }
 
 proof fn placed_follows_its_date<Value: Ordered + Copy, Payload: Copy>(
-  feed: [Reading<Value, Payload>],
+  series: [Reading<Value, Payload>],
   arrival: Reading<Value, Payload>,
   date: Moment,
 ) {
-  require is_valid_feed(feed)
+  require is_series(series)
   claim identical(
-    placed(feed, arrival).filter(reading => reading.at == date),
-    (feed + [arrival]).filter(reading => reading.at == date),
+    placed(series, arrival).filter(reading => reading.at == date),
+    (series + [arrival]).filter(reading => reading.at == date),
   )
 
-  if feed.size > 0 and feed[0].at <= arrival.at {
-    placed_follows_its_date(feed[1..], arrival, date)
+  if series.size > 0 and series[0].at <= arrival.at {
+    placed_follows_its_date(series[1..], arrival, date)
   } else if arrival.at == date {
-    prove feed.filter(reading => reading.at == date).size == 0
+    prove series.filter(reading => reading.at == date).size == 0
   }
 }
 
@@ -59,7 +59,7 @@ pub proof fn by_date_is_a_stable_sort<Value: Ordered + Copy, Payload: Copy>(
   date: Moment,
 ) {
   require every reading in feed { reading.value == reading.value }
-  claim is_valid_feed(by_date(feed))
+  claim is_series(by_date(feed))
   claim identical(
     by_date(feed).filter(reading => reading.at == date),
     feed.filter(reading => reading.at == date),
@@ -72,15 +72,15 @@ pub proof fn by_date_is_a_stable_sort<Value: Ordered + Copy, Payload: Copy>(
   }
 }
 
-pub proof fn by_date_leaves_a_sorted_feed<Value: Ordered + Copy, Payload: Copy>(
-  feed: [Reading<Value, Payload>],
+pub proof fn by_date_leaves_a_series_alone<Value: Ordered + Copy, Payload: Copy>(
+  series: [Reading<Value, Payload>],
 ) {
-  require is_valid_feed(feed)
-  claim identical(by_date(feed), feed)
+  require is_series(series)
+  claim identical(by_date(series), series)
 
-  if feed.last() is some(last) {
-    by_date_leaves_a_sorted_feed(feed[..feed.size - 1])
-    placed_keeps_order(feed[..feed.size - 1], last)
+  if series.last() is some(last) {
+    by_date_leaves_a_series_alone(series[..series.size - 1])
+    placed_keeps_order(series[..series.size - 1], last)
   }
 }
 
@@ -88,13 +88,13 @@ pub proof fn feed_after_arrival<Value: Ordered + Copy, Payload: Copy>(
   feed: [Reading<Value, Payload>],
   arrival: Reading<Value, Payload>,
 ) {
-  spec dated = by_date(feed)
+  spec series = by_date(feed)
 
-  require is_valid_feed(dated), arrival.value == arrival.value
+  require is_series(series), arrival.value == arrival.value
 
-  claim identical(by_date(feed + [arrival]), placed(dated, arrival))
-  claim is_valid_feed(placed(dated, arrival))
-  claim placed(dated, arrival).last()?.at == max(dated.last()?.at else arrival.at, arrival.at)
+  claim identical(by_date(feed + [arrival]), placed(series, arrival))
+  claim is_series(placed(series, arrival))
+  claim placed(series, arrival).last()?.at == max(series.last()?.at else arrival.at, arrival.at)
 
-  placed_is_an_insertion(dated, arrival)
+  placed_is_an_insertion(series, arrival)
 }

@@ -63,7 +63,7 @@ pub proof fn parts_since<Value: Ordered + Copy, Payload: Copy>(
 
   require is_monotonic(side, kept)
 
-  claim is_valid_feed(earlier) and is_valid_feed(later)
+  claim is_series(earlier) and is_series(later)
   claim identical(those_since(kept, since), those_since(earlier, since) + those_since(later, since))
   claim is_monotonic(side, those_since(kept, since))
 
