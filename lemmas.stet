@@ -2,8 +2,8 @@
 //
 // rules.stet defines the terms, and each of three files proves its claims from the one before:
 // 1. queue.stet says what each call does to a queue's entries, however they're split.
-// 2. extremes.stet says that those entries are the contenders among all the accepted readings, and
-//    so that a tracker answers as a scan of them would.
+// 2. extremes.stet says that those entries are the contenders, which are the accepted readings that
+//    could still be an extreme. It follows that a tracker answers as a scan of every reading would.
 // 3. proved.stet checks those claims in other words, proves the rules that take several calls, and
 //    lists the types of value that all of it is proved for.
 //
@@ -20,7 +20,7 @@ part lemmas/split, lemmas/sorting, lemmas/contenders
 
 import ./readings { Reading, Side }
 import ./rules {
-  belongs_at_back, by_date, placed, contenders, is_monotonic, is_series, kept_with, outranks, scan,
+  belongs_at_back, by_date, contenders, is_monotonic, is_series, kept_with, outranks, placed, scan,
   standing_among, those_after, those_outranking, those_since, those_until,
 }
 

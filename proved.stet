@@ -1,13 +1,38 @@
 // This file is only here for its proofs, and the package's users can't import it.
+//
+// Each rule has a function that's named for it, which makes the calls that a user would and claims
+// what comes of them. Add a new one to `call_everything`, so that it's proved for each type.
 
 import ./extremes { Answer, Arrival, Extreme, Retention, Standing, Standings, Tracker }
 import ./lemmas
 import ./readings { Reading, Side }
 import ./rules { by_date, scan }
 
+// The high or the low, marked as complete or incomplete.
+fn answer_since<Value: Ordered + Copy + Owned, Payload: Copy + Owned>(
+  tracker: Tracker<Value, Payload>,
+  side: Side,
+  since: Moment,
+) -> Answer<Value, Payload> {
+  if side == :high { tracker.high_since(since) } else { tracker.low_since(since) }
+}
+
+// What that answer found, without its mark.
+fn extreme_even_if_incomplete<Value: Ordered + Copy + Owned, Payload: Copy + Owned>(
+  tracker: Tracker<Value, Payload>,
+  side: Side,
+  since: Moment,
+) -> Extreme<Value, Payload>? {
+  match answer_since(tracker, side, since) {
+    :complete(found) | :incomplete(found) => found
+  }
+}
+
+// ---- The rules
+
 // If nothing else arrives, an extreme stays the answer up to the moment that it gave. After that,
 // only a later reading can be.
-fn ask_before_and_after<Value: Ordered + Copy + Owned, Payload: Copy + Owned>(
+fn extreme_lasts_until_it_expires<Value: Ordered + Copy + Owned, Payload: Copy + Owned>(
   edit tracker: Tracker<Value, Payload>,
   side: Side,
   since: Moment,
@@ -26,7 +51,7 @@ fn ask_before_and_after<Value: Ordered + Copy + Owned, Payload: Copy + Owned>(
     == scan(side, by_date(old tracker.all_readings()), max(since, old tracker.horizon))?.at
   claim result.1?.at == scan(side, by_date(tracker.all_readings()), max(since, tracker.horizon))?.at
 
-  first_answer = ask(tracker, side, since)
+  first_answer = extreme_even_if_incomplete(tracker, side, since)
   spec old_start = max(since, tracker.horizon)
   tracker.advance(now)
   proof lemmas.scan_of_shorter_window(
@@ -35,30 +60,12 @@ fn ask_before_and_after<Value: Ordered + Copy + Owned, Payload: Copy + Owned>(
     old_start,
     max(since, tracker.horizon),
   )
-  (first_answer, ask(tracker, side, since))
-}
-
-fn ask<Value: Ordered + Copy + Owned, Payload: Copy + Owned>(
-  tracker: Tracker<Value, Payload>,
-  side: Side,
-  since: Moment,
-) -> Extreme<Value, Payload>? {
-  match answer_on(tracker, side, since) {
-    :complete(found) | :incomplete(found) => found
-  }
-}
-
-fn answer_on<Value: Ordered + Copy + Owned, Payload: Copy + Owned>(
-  tracker: Tracker<Value, Payload>,
-  side: Side,
-  since: Moment,
-) -> Answer<Value, Payload> {
-  if side == :high { tracker.high_since(since) } else { tracker.low_since(since) }
+  (first_answer, extreme_even_if_incomplete(tracker, side, since))
 }
 
 // A change of retention loses no entry that's within the new retention, and keeps none that's
 // outside it or makes one up. This uses none of the terms in rules.stet.
-fn change_retention<Value: Ordered + Copy + Owned, Payload: Copy + Owned>(
+fn change_discards_just_the_expired<Value: Ordered + Copy + Owned, Payload: Copy + Owned>(
   edit tracker: Tracker<Value, Payload>,
   side: Side,
   retention: Retention,
@@ -81,7 +88,7 @@ fn change_retention<Value: Ordered + Copy + Owned, Payload: Copy + Owned>(
 
 // A change of retention blanks no panel that fits within the new one: its extreme is the same
 // reading, with a new expiry. And it never makes an incomplete answer pass for a complete one.
-fn ask_across_a_change<Value: Ordered + Copy + Owned, Payload: Copy + Owned>(
+fn change_keeps_the_answers_that_fit<Value: Ordered + Copy + Owned, Payload: Copy + Owned>(
   edit tracker: Tracker<Value, Payload>,
   side: Side,
   since: Moment,
@@ -99,14 +106,14 @@ fn ask_across_a_change<Value: Ordered + Copy + Owned, Payload: Copy + Owned>(
     :incomplete(_) => result.1 is :incomplete(_)
   }
 
-  before = answer_on(tracker, side, since)
+  before = answer_since(tracker, side, since)
   tracker.set_retention(retention)
-  (before, answer_on(tracker, side, since))
+  (before, answer_since(tracker, side, since))
 }
 
 // An arrival never overlooks an unexpired reading that beat it, as in "the warmest in an hour" when
 // it was warmer ten minutes ago. This uses none of the terms in rules.stet, in case one is wrong.
-fn announce<Value: Ordered + Copy + Owned, Payload: Copy + Owned>(
+fn gap_overlooks_no_reading<Value: Ordered + Copy + Owned, Payload: Copy + Owned>(
   edit tracker: Tracker<Value, Payload>,
   at: Moment,
   value: Value,
@@ -138,7 +145,7 @@ fn announce<Value: Ordered + Copy + Owned, Payload: Copy + Owned>(
 
 // A reading is never called a record when an unexpired one of any date beats it, or already beaten
 // when no later-dated one does. Its gap leads back to one that beat it, and past none.
-fn announce_standings<Value: Ordered + Copy + Owned, Payload: Copy + Owned>(
+fn arrival_learns_its_true_standings<Value: Ordered + Copy + Owned, Payload: Copy + Owned>(
   edit tracker: Tracker<Value, Payload>,
   at: Moment,
   value: Value,
@@ -212,7 +219,7 @@ proof fn standing_is_honest<Value: Ordered + Copy, Payload: Copy>(
 //
 // `period` is the length of the retention period. That's the retention, unless the period is still
 // growing into a longer one.
-fn replay_in_order<Value: Ordered + Copy + Owned, Payload: Copy + Owned>(
+fn arrival_order_makes_no_difference<Value: Ordered + Copy + Owned, Payload: Copy + Owned>(
   tracker: Tracker<Value, Payload>,
   sorted: [Reading<Value, Payload>],
   present: Moment,
@@ -252,7 +259,7 @@ fn replay_in_order<Value: Ordered + Copy + Owned, Payload: Copy + Owned>(
 
 // An answer never shows a reading that's made up, expired or from before the window, or one that a
 // newer reading ties. Of the terms in rules.stet, this uses only by_date.
-fn show<Value: Ordered + Copy + Owned, Payload: Copy + Owned>(
+fn answer_shows_a_real_reading<Value: Ordered + Copy + Owned, Payload: Copy + Owned>(
   tracker: Tracker<Value, Payload>,
   side: Side,
   since: Moment,
@@ -269,8 +276,10 @@ fn show<Value: Ordered + Copy + Owned, Payload: Copy + Owned>(
   }
 
   proof lemmas.scan_beats_all_newer(side, series, max(since, tracker.horizon))
-  ask(tracker, side, since)
+  extreme_even_if_incomplete(tracker, side, since)
 }
+
+// ---- The types of value that they're proved for
 
 // Generic code is proved for the types that it's given, so the functions below give it several.
 fn call_everything<Value: Ordered + Copy + Owned, Payload: Copy + Owned>(
@@ -290,13 +299,13 @@ fn call_everything<Value: Ordered + Copy + Owned, Payload: Copy + Owned>(
   _ = tracker.high_since(at)
   _ = tracker.low_since(at)
   _ = tracker.entry_count()
-  _ = ask_before_and_after(edit tracker, :high, at, at)
-  change_retention(edit tracker, :high, retention)
-  _ = ask_across_a_change(edit tracker, :high, at, retention)
-  _ = announce(edit tracker, at, value, payload)
-  _ = announce_standings(edit tracker, at, value, payload)
-  _ = replay_in_order(tracker, [Reading { at, value, payload }], at, retention)
-  _ = show(tracker, :high, at)
+  _ = extreme_lasts_until_it_expires(edit tracker, :high, at, at)
+  change_discards_just_the_expired(edit tracker, :high, retention)
+  _ = change_keeps_the_answers_that_fit(edit tracker, :high, at, retention)
+  _ = gap_overlooks_no_reading(edit tracker, at, value, payload)
+  _ = arrival_learns_its_true_standings(edit tracker, at, value, payload)
+  _ = arrival_order_makes_no_difference(tracker, [Reading { at, value, payload }], at, retention)
+  _ = answer_shows_a_real_reading(tracker, :high, at)
 
   // No other proof needs this lemma, so it's cited here to have it proved for each type.
   proof {
