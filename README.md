@@ -1,10 +1,38 @@
 # extremes
 
-A Stet package that answers the highest and lowest value since any recent moment, and says when each will expire. One tracker serves the last minute, hour and day from one pair of monotonic queues, and discards each reading as soon as it expires or a later one equals or beats it. Readings may arrive late, by up to an allowance that you choose, and the retention can be changed while the tracker runs.
+This Stet package tells you the highest and lowest value since any recent moment, and when each will expire. A dashboard can use one tracker to show the peak of the last minute, hour and day, without keeping three copies of its data. The tracker discards each reading as soon as it can never again be a high or a low.
 
-## Using it
-Add this folder to your project with `stet add DIR local/extremes`.
+## A first example
+Make a project with `stet new . tool empty`, and add this package with `stet add DIR local/extremes`, where DIR is this folder. Save the program below as src/main.stet, and run it with `stet run src/main.stet`.
 
+```stet
+import local/extremes { Answer, Tracker }
+
+fn main() {
+  // This tracker covers an hour. Each reading has a date, a value and a payload, which is a place.
+  var tracker = Tracker<F64, Text>.new(1h)
+  now = Clock.now()
+  tracker.add(now - 50m, 31.5, "roof")
+  tracker.add(now - 20m, 18.0, "cellar")
+  tracker.add(now, 24.5, "porch")
+
+  Console.print("The hour's high is {describe(tracker.high_since(now - 1h), now)}")
+  Console.print("The hour's low is {describe(tracker.low_since(now - 1h), now)}")
+  Console.print("The half hour's high is {describe(tracker.high_since(now - 30m), now)}")
+}
+
+fn describe(answer: Answer<F64, Text>, now: Moment) -> Text {
+  :complete(some(found)) = answer else return "not known"
+  "{found.value} ({found.payload}), and expires in {(found.expires_after - now) / 1m} minutes"
+}
+```
+```text
+The hour's high is 31.5 (roof), and expires in 10 minutes
+The hour's low is 18 (cellar), and expires in 40 minutes
+The half hour's high is 24.5 (porch), and expires in 60 minutes
+```
+
+## A fuller example
 ```stet
 import local/extremes { Tracker }
 

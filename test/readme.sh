@@ -3,14 +3,23 @@
 set -eu
 . tests/user/project.sh
 
-# readme_blocks LANGUAGE prints what the README has in its code blocks of that language.
+# readme_blocks LANGUAGE WHICH prints what the README has in its code blocks of that language. WHICH
+# is `first` for the first of them, or `rest` for all the others.
 readme_blocks() {
-  awk -v start="\`\`\`$1" '/^```/ { inside = ($0 == start); next } inside' "$package/README.md"
+  awk -v start="\`\`\`$1" -v which="$2" '
+    /^```/ { inside = ($0 == start); count += inside; next }
+    inside && which == (count == 1 ? "first" : "rest")
+  ' "$package/README.md"
 }
 
-# The example prints what the README says.
-readme_blocks stet > src/main.stet
-readme_blocks text > expected.txt
+# The first example prints what the README says, when it's run as the README says.
+readme_blocks stet first > src/main.stet
+stet run src/main.stet > printed.txt
+readme_blocks text first | diff - printed.txt
+
+# The rest of the code is one program, which also prints what the README says.
+readme_blocks stet rest > src/main.stet
+readme_blocks text rest > expected.txt
 release
 expect_output expected.txt
 
